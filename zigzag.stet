@@ -1,0 +1,3 @@
+// An erasure code that rebuilds lost packets with shifted XORs alone.
+
+pub module
