@@ -1,3 +1,10 @@
 // An erasure code that rebuilds lost packets with shifted XORs alone.
 
 pub module
+
+import ./code
+
+pub type Count = code.Count
+
+pub type Code = code.Code
+pub type InvalidCode = code.InvalidCode

@@ -1,0 +1,71 @@
+// The shape of a code: how far each parity slides each packet, and what that costs.
+//
+// Each parity has a slope, and slides each packet that many words further than the packet before.
+// No two parities have the same slope, which is what lets any of them stand in for any packets.
+
+pub const word_size = 8
+
+// This is the largest power of two at which every parity's overhang is still a Size.
+pub const max_count = 1 << 26
+
+pub type Count = Int where 0 <= it <= max_count
+pub type Slope = Int where -max_count / 2 <= it <= max_count / 2
+
+// How many source packets a block has, and how many parities protect them.
+pub type Code { pub readonly sources: Count, pub readonly parities: Count } where sources >= 1
+
+pub data InvalidCode { sources: Int, parities: Int }
+
+pub InvalidCode is Shown {
+  fn text(self) -> Text {
+    "a code needs 1 to {max_count} sources and 0 to {max_count} parities, "
+      + "not {@sources} and {@parities}"
+  }
+}
+
+pub fn Code.new(sources: Int, parities: Int) -> Code fails InvalidCode {
+  claim succeeds == (1 <= sources <= max_count and 0 <= parities <= max_count)
+  claim if succeeds { result.sources == sources and result.parities == parities }
+
+  if not (1 <= sources <= max_count and 0 <= parities <= max_count) {
+    fail InvalidCode { sources, parities }
+  }
+
+  Code { sources, parities }
+}
+
+// The number of shards in a block. The sources are numbered from 0, and the parities follow them.
+pub fn Code.shards(self) -> Size { @sources + @parities }
+
+// The most bytes by which any parity is longer than its block's longest packet.
+pub fn Code.max_overhang(self) -> Size {
+  claim result == 8 * (1 + (@parities / 2) * (@sources - 1))
+
+  if @parities == 0 { word_size } else { @overhang(@parities - 1) }
+}
+
+// The bytes by which this parity is longer than its block's longest packet: one word for the
+// packets' lengths, and then the furthest that it slides a packet.
+internal fn Code.overhang(self, parity: Count) -> Size {
+  word_size * (1 + slope_of(parity).abs() * (@sources - 1))
+}
+
+// The offset in bytes at which a packet starts in a parity. A parity whose slope is negative starts
+// with the last packet.
+internal fn Code.offset(self, parity: Count, source: Count) -> Size {
+  require source < @sources
+  claim result + word_size <= @overhang(parity)
+
+  slope = slope_of(parity)
+  word_size * slope * if slope >= 0 { source } else { source - (@sources - 1) }
+}
+
+// The slopes are 0, 1, -1, 2, -2… Going both ways halves the overhang of 0, 1, 2, 3, 4…
+pub fn slope_of(parity: Count) -> Slope {
+  if parity % 2 == 1 { (parity + 1) / 2 } else { -(parity / 2) }
+}
+
+pub proof fn slopes_differ(a: Count, b: Count) {
+  require a != b
+  claim slope_of(a) != slope_of(b)
+}
