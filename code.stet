@@ -3,6 +3,8 @@
 // Each parity has a slope, and slides each packet that many words further than the packet before.
 // No two parities have the same slope, which is what lets any of them stand in for any packets.
 
+part encode
+
 pub const word_size = 8
 
 // This is the largest power of two at which every parity's overhang is still a Size.

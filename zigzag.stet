@@ -4,7 +4,7 @@ pub module
 
 import ./code
 
-pub type Count = code.Count
-
 pub type Code = code.Code
+pub type Count = code.Count
 pub type InvalidCode = code.InvalidCode
+pub type WrongPacketCount = code.WrongPacketCount
