@@ -2,9 +2,13 @@
 
 pub module
 
+import ./block
 import ./code
 
 pub type Code = code.Code
 pub type Count = code.Count
 pub type InvalidCode = code.InvalidCode
 pub type WrongPacketCount = code.WrongPacketCount
+
+pub type Block = block.Block
+pub type Rejected = block.Rejected

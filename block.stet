@@ -1,0 +1,71 @@
+// The shards of one block that a receiver has so far. Only `add` changes them, and it only fills
+// gaps, so no other code can rewrite a packet that arrived.
+
+import ./code { Code }
+
+pub type Block { pub readonly code: Code, slots: List<List<u8>?>, held: Size }
+  where slots.size == code.sources + code.parities
+  claim @held == @slots.count(slot => slot is not none)
+
+// Each case has the shard's index.
+pub type Rejected = no_such_shard(Int) | conflicting(Int)
+
+pub Rejected is Shown {
+  fn text(self) -> Text {
+    match self {
+      :no_such_shard(index) => "the code has no shard {index}"
+      :conflicting(index) => "shard {index} is already here, with other bytes"
+    }
+  }
+}
+
+pub fn Block.new(code: Code) -> Block {
+  claim result.code == code and result.needed() == code.sources
+  claim every index: Int { result.shard(index) is none }
+
+  Block { code, slots: List.filled(code.shards(), none), held: 0 }
+}
+
+// Keeps a shard, without copying it. Networks repeat packets, so an exact repeat is ignored. One
+// that differs is refused, since one of the two is damaged or belongs to another block.
+pub fn Block.add(edit self, index: Int, take bytes: List<u8>) fails Rejected {
+  claim @keeps_all_of(old self)
+  claim fails
+    == (not (0 <= index < @code.sources + @code.parities)
+      or ((old self).shard(index) is some(earlier) and earlier != old bytes))
+  claim if succeeds { @shard(index) is some(kept) and kept == old bytes }
+  claim if fails { identical(self, old self) }
+  claim every other: Int { other == index or @shard(other) == (old self).shard(other) }
+
+  if not (0 <= index < @slots.size) { fail :no_such_shard(index) }
+  if @slots[index] is some(earlier) {
+    if earlier != bytes { fail :conflicting(index) }
+    return
+  }
+
+  @slots[index] = bytes
+  @held += 1
+}
+
+// Returns a shard if it's here, so a packet can be played before its block is complete.
+pub fn Block.shard(self, index: Int) -> read List<u8>? {
+  slot = try @slots.get(index)
+  try slot
+}
+
+// How many more shards it takes to have all the packets. Any that aren't here yet will do.
+pub fn Block.needed(self) -> Size {
+  claim result == max(0, @code.sources - @shards_here())
+
+  max(0, @code.sources - @held)
+}
+
+// The claims are written in terms of these definitions.
+
+pub spec fn Block.shards_here(self) -> Int { @slots.count(slot => slot is not none) }
+
+// Whether every shard of the earlier block is still here, byte for byte.
+pub spec fn Block.keeps_all_of(self, earlier: Block) -> Bool {
+  @code == earlier.code
+    and every index, slot in earlier.slots { slot is none or @slots[index] == slot }
+}
