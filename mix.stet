@@ -6,12 +6,26 @@
 
 import ./code { word_size }
 
-// XORs a packet's frame into target, starting at byte `at`, which is a whole number of words.
-pub inline fn mix_frame(edit target: [u8], packet: [u8], at: Size) {
-  require at + word_size + packet.size <= target.size
+// XORs a packet's frame into target, starting at byte `at`, which is a whole number of words. The
+// decoder's target is only a stretch of a parity, so the frame may stick out at either end.
+pub inline fn mix_frame(edit target: [u8], packet: [u8], at: Int) {
+  if 0 <= at <= target.size - word_size {
+    target.store_le64(at, target.load_le64(at) ^ u64(packet.size))
+  }
 
-  target.store_le64(at, target.load_le64(at) ^ u64(packet.size))
-  xor_bytes(edit target[at + word_size..at + word_size + packet.size], packet)
+  packet_at = at + word_size
+  start = max(packet_at, 0)
+  end = min(packet_at + packet.size, target.size)
+  if start < end {
+    xor_bytes(edit target[start..end], packet[start - packet_at..end - packet_at])
+  }
+}
+
+// Returns the packet in a frame that's followed by padding, or none if its length is impossible.
+pub fn read_frame(frame: [u8]) -> [u8]? {
+  length = try frame.le64(0)
+  if length > u64(frame.size - word_size) { return none }
+  frame[word_size..word_size + Int(length)]
 }
 
 inline fn xor_bytes(edit target: [u8], source: [u8]) {

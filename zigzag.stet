@@ -4,6 +4,7 @@ pub module
 
 import ./block
 import ./code
+import ./decoder
 
 pub type Code = code.Code
 pub type Count = code.Count
@@ -12,3 +13,6 @@ pub type WrongPacketCount = code.WrongPacketCount
 
 pub type Block = block.Block
 pub type Rejected = block.Rejected
+
+pub type Decoder = decoder.Decoder
+pub type Unrecoverable = decoder.Unrecoverable
