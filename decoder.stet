@@ -1,12 +1,20 @@
 // The receiver's side.
 
+import lru { Lru }
 import ./block { Block }
 import ./code { Count, word_size }
 import ./mix { mix_frame, read_frame }
 import ./schedule { Lane, Pattern, Schedule }
 import ./unzip { Rows }
 
-pub type Decoder {}
+// Keep one for a whole stream, so that it can reuse its schedules. It works with any code.
+pub type Decoder {
+  schedules: Lru<Pattern, Schedule>,
+  // How many repairs had to work out their schedule.
+  pub readonly schedules_built: Size = 0,
+}
+
+pub type MaxSchedules = Int where it >= 1
 
 // `too_few` has the number of shards that are still needed. `damaged` means that the shards' sizes,
 // or the lengths that they give, show that they aren't all intact and from one block. There's no
@@ -22,7 +30,10 @@ pub Unrecoverable is Shown {
   }
 }
 
-pub fn Decoder.new() -> Decoder { Decoder {} }
+// The decoder remembers the schedules of the loss patterns that it has seen most recently.
+pub fn Decoder.new(max_schedules: MaxSchedules = 256) -> Decoder {
+  Decoder { schedules: Lru.new(max_entries: max_schedules, max_weight: 0) }
+}
 
 // Rebuilds a block's missing packets, so that block.shard(i) has each of them. After a failure the
 // block is as it was, so more shards can be added.
@@ -31,10 +42,18 @@ pub fn Decoder.repair(edit self, edit block: Block) fails Unrecoverable {
   pattern = pattern_of(block)
   if pattern.lost.is_empty() { return }
 
-  packets = rebuild(block, Schedule.new(pattern))
+  packets = rebuild(block, @schedule_for(pattern))
   for i, packet in take packets {
     block.add(pattern.lost[i], packet) catch _ { panic("a lost packet's place is empty") }
   }
+}
+
+fn Decoder.schedule_for(edit self, pattern: Pattern) -> edit Schedule {
+  if @schedules.find_index(pattern) is some(index) { return @schedules.value(index) }
+
+  @schedules_built += 1
+  _ = @schedules.put(pattern, Schedule.new(pattern), weight: 0)
+  @schedules.lookup(pattern) else panic("an entry that weighs nothing is always stored")
 }
 
 // If there are parities to spare, this picks the first, which have the gentlest slopes.

@@ -15,4 +15,5 @@ pub type Block = block.Block
 pub type Rejected = block.Rejected
 
 pub type Decoder = decoder.Decoder
+pub type MaxSchedules = decoder.MaxSchedules
 pub type Unrecoverable = decoder.Unrecoverable
