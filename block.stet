@@ -60,6 +60,14 @@ pub fn Block.needed(self) -> Size {
   max(0, @code.sources - @held)
 }
 
+// Moves the packets out of a block that has them all.
+internal fn Block.into_packets(take self) -> List<List<u8>> {
+  var slots = take @slots, packets = List<List<u8>>()
+  slots.truncate(@code.sources)
+  for slot in take slots { packets.push(slot else panic("the block has been repaired")) }
+  packets
+}
+
 // The claims are written in terms of these definitions.
 
 pub spec fn Block.shards_here(self) -> Int { @slots.count(slot => slot is not none) }

@@ -1,8 +1,8 @@
 // The receiver's side.
 
 import lru { Lru }
-import ./block { Block }
-import ./code { Count, word_size }
+import ./block { Block, Rejected }
+import ./code { Code, Count, word_size }
 import ./mix { mix_frame, read_frame }
 import ./schedule { Lane, Pattern, Schedule }
 import ./unzip { Rows }
@@ -13,6 +13,9 @@ pub type Decoder {
   // How many repairs had to work out their schedule.
   pub readonly schedules_built: Size = 0,
 }
+
+// A packet or a parity, with its number in the block.
+pub data Shard { index: Int, bytes: List<u8> }
 
 pub type MaxSchedules = Int where it >= 1
 
@@ -33,6 +36,16 @@ pub Unrecoverable is Shown {
 // The decoder remembers the schedules of the loss patterns that it has seen most recently.
 pub fn Decoder.new(max_schedules: MaxSchedules = 256) -> Decoder {
   Decoder { schedules: Lru.new(max_entries: max_schedules, max_weight: 0) }
+}
+
+// Returns all of a block's packets, in order, from the shards that arrived, in any order. To take
+// shards one at a time, use a Block and `repair`.
+pub fn Decoder.decode(edit self, code: Code, take shards: List<Shard>) -> List<List<u8>>
+    fails Rejected | Unrecoverable {
+  var block = Block.new(code)
+  for shard in take shards { block.add(shard.index, shard.bytes) }
+  @repair(edit block)
+  block.into_packets()
 }
 
 // Rebuilds a block's missing packets, so that block.shard(i) has each of them. After a failure the

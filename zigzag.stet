@@ -16,4 +16,5 @@ pub type Rejected = block.Rejected
 
 pub type Decoder = decoder.Decoder
 pub type MaxSchedules = decoder.MaxSchedules
+pub type Shard = decoder.Shard
 pub type Unrecoverable = decoder.Unrecoverable

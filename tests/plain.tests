@@ -24,3 +24,49 @@ pub fn encode(packets: [List<u8>], parities: Int) -> List<List<u8>> {
     bytes
   })
 }
+
+// Takes each shard that arrived as its index and its bytes. It looks for a byte of a parity that
+// has just one unknown byte in it, until there are no more. Returns none if that leaves a gap.
+pub fn decode(sources: Int, shards: [(Int, List<u8>)]) -> List<List<u8>>? {
+  room = 8 + (shards.map(((_, bytes)) => bytes.size).max() else 0)
+  var frames = List.filled(sources, List<u8?>.filled(room, none))
+  for (index, bytes) in shards {
+    if index >= sources { continue }
+    frame = concat([u64(bytes.size).le_bytes(), bytes])
+    frames[index] = List.filled_by(room, i => some(frame.get(i) else 0))
+  }
+
+  var is_stuck = false
+  while not is_stuck {
+    is_stuck = true
+    for (index, bytes) in shards {
+      if index < sources { continue }
+      slides = List.filled_by(sources, source => slide(sources, index - sources, source))
+      for at in 0..room + (slides.max() else 0) {
+        if solve(edit frames, slides, at, bytes.get(at) else 0) { is_stuck = false }
+      }
+    }
+  }
+
+  if frames.any(frame => frame.has(none)) { return none }
+  frames.map(frame => {
+    bytes = frame.filter_map(byte => byte)
+    copy bytes[8..8 + Int(bytes.load_le64(0))]
+  })
+}
+
+// Returns whether the parity's byte at this position gave a new byte of a frame.
+fn solve(edit frames: [List<u8?>], slides: [Int], at: Int, parity_byte: u8) -> Bool {
+  var rest = parity_byte, unknown: Int? = none
+  for source, frame in frames {
+    match frame.get(at - slides[source]) else continue {
+      some(byte) => rest ^= byte
+      none if unknown is none => unknown = source
+      none => return false
+    }
+  }
+
+  source = unknown else return false
+  frames[source][at - slides[source]] = rest
+  true
+}
