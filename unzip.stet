@@ -1,7 +1,7 @@
 // Carries out a schedule, a word at a time.
 
 import ./code { word_size }
-import ./schedule { Schedule }
+import ./schedule { Lane, Schedule }
 
 // The decoder's workspace, with a row for each lane and a column for each round. A row starts as a
 // stretch of a parity, and ends as a lost packet's frame. It has zeros on both sides, for the words
@@ -23,20 +23,93 @@ pub fn Rows.frame(self, schedule: Schedule, lane: Size) -> edit [u8] {
 
 // Takes the other lost packets out of each row, which leaves the row's own.
 pub fn Rows.unzip(edit self, schedule: Schedule) {
-  lanes = schedule.lanes.size
-  for round in 0..schedule.last_start + @frame_words {
-    column = @margin + round * word_size
-    for reader, lane in schedule.lanes {
-      if not (lane.start <= round < lane.start + @frame_words) { continue }
+  // Small losses are the usual ones, so each has its own unrolled loop.
+  match schedule.lanes.size {
+    0 | 1 => {}
+    2 => @unzip_few<2>(schedule)
+    3 => @unzip_few<3>(schedule)
+    4 => @unzip_few<4>(schedule)
+    5 => @unzip_few<5>(schedule)
+    6 => @unzip_few<6>(schedule)
+    else => @unzip_many(schedule)
+  }
+}
 
-      // A lane's delay from itself is 0, so this starts from the parity's word too.
+// The offset of the word in the writer's row that the reader uses in round 0. Each round moves it
+// on by a word. A lane's tap on its own row is the word that it's recovering.
+fn Rows.tap(self, schedule: Schedule, reader: Size, writer: Size) -> Size {
+  delay = schedule.delays[reader * schedule.lanes.size + writer]
+  writer * @row_size + @margin - delay * word_size
+}
+
+fn Rows.unzip_few<n>(edit self, schedule: Schedule) {
+  var taps = [[Size(0); n]; n], starts = [Size(0); n]
+  for reader in 0..n {
+    starts[reader] = schedule.lanes[reader].start
+    for writer in 0..n { taps[reader][writer] = @tap(schedule, reader, writer) }
+  }
+
+  // allow(slow-guard): Checking each tap once saves checking it in every round.
+  run_unrolled<n>(edit @bytes, taps, starts, @frame_words, schedule.last_start + @frame_words)
+}
+
+fn Rows.unzip_many(edit self, schedule: Schedule) {
+  var taps = List<Size>()
+  taps.reserve(schedule.delays.size)
+  for reader in 0..schedule.lanes.size {
+    for writer in 0..schedule.lanes.size { taps.push(@tap(schedule, reader, writer)) }
+  }
+
+  // allow(slow-guard): Checking each tap once saves checking it in every round.
+  run(edit @bytes, taps, schedule.lanes, @frame_words, schedule.last_start + @frame_words)
+}
+
+fn run(edit bytes: [u8], taps: [Size], lanes: [Lane], words: Size, rounds: Size) {
+  require taps.size == lanes.size * lanes.size
+  require every tap in taps { tap + rounds * word_size <= bytes.size }
+
+  for round in 0..rounds {
+    column = round * word_size
+    for reader, lane in lanes {
+      if not (0 <= round - lane.start < words) { continue }
+
+      first = reader * lanes.size
       var word = u64(0)
-      for writer in 0..lanes {
-        delay = schedule.delays[reader * lanes + writer]
-        word ^= @bytes.load_le64(writer * @row_size + column - delay * word_size)
+      for i in first..first + lanes.size { word ^= bytes.load_le64(taps[i] + column) }
+      bytes.store_le64(taps[first + reader] + column, word)
+    }
+  }
+}
+
+// Does what `run` does. A lane always needs the word that the lane before has just recovered, so
+// that one is passed on in a register, and doesn't wait for its store.
+inline fn run_unrolled<n>(
+  edit bytes: [u8],
+  taps: [[Size; n]; n],
+  starts: [Size; n],
+  words: Size,
+  rounds: Size,
+) {
+  require every row in taps {
+    every tap in row { tap + rounds * word_size <= bytes.size }
+  }
+
+  for round in 0..rounds {
+    column = round * word_size
+    var word = u64(0)
+    for reader in 0..n {
+      if not (0 <= round - starts[reader] < words) {
+        word = 0
+        continue
       }
 
-      @bytes.store_le64(reader * @row_size + column, word)
+      var others = u64(0)
+      for writer in 0..n {
+        if writer != reader - 1 { others ^= bytes.load_le64(taps[reader][writer] + column) }
+      }
+
+      word ^= others
+      bytes.store_le64(taps[reader][reader] + column, word)
     }
   }
 }

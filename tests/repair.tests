@@ -61,3 +61,17 @@ test "a failure says what's wrong" {
   expect "{Unrecoverable.too_few(2)}" == "the block needs 2 more shards"
   expect "{Unrecoverable.damaged}" == "the shards are damaged, or aren't all from one block"
 }
+
+// Each small number of losses has its own loop, and short packets end before later lanes start.
+test "any number of losses, together or far apart" {
+  lost = each(1..=12)
+  gap = each(1, 3)
+  longest = each(3, 200)
+  code = Code.new(40, 12)
+  packets = packets_of(List.filled_by(40, i => longest - i % 3))
+  survivors = List.filled_by(40, i => i).filter(i => i % gap != 0 or i / gap >= lost)
+  arrived = survivors + shuffled(12, lost)[..lost].map(parity => 40 + parity)
+  var block = block_of(code, shards_of(code, packets), arrived), decoder = Decoder.new()
+  decoder.repair(edit block)
+  expect has_packets(block, packets)
+}
