@@ -13,6 +13,8 @@ pub type Decoder {
   // How many repairs had to work out their schedule.
   pub readonly schedules_built: Size = 0,
 }
+  claim lru.is_well_formed(@schedules)
+  claim every entry in @schedules.entries { identical(entry.value, Schedule.new(entry.key)) }
 
 // A packet or a parity, with its number in the block.
 pub data Shard { index: Int, bytes: List<u8> }
@@ -42,8 +44,20 @@ pub fn Decoder.new(max_schedules: MaxSchedules = 256) -> Decoder {
 // shards one at a time, use a Block and `repair`.
 pub fn Decoder.decode(edit self, code: Code, take shards: List<Shard>) -> List<List<u8>>
     fails Rejected | Unrecoverable {
+  claim if succeeds {
+    result.size == code.sources and every shard in old shards {
+      shard.index >= code.sources or (shard.index >= 0 and result[shard.index] == shard.bytes)
+    }
+  }
+
   var block = Block.new(code)
-  for shard in take shards { block.add(shard.index, shard.bytes) }
+  for at, shard in take shards {
+    invariant block.code == code
+    invariant every added in (old shards)[..at] { block.shard(added.index) == some(added.bytes) }
+
+    block.add(shard.index, shard.bytes)
+  }
+
   @repair(edit block)
   block.into_packets()
 }
@@ -51,27 +65,47 @@ pub fn Decoder.decode(edit self, code: Code, take shards: List<Shard>) -> List<L
 // Rebuilds a block's missing packets, so that block.shard(i) has each of them. After a failure the
 // block is as it was, so more shards can be added.
 pub fn Decoder.repair(edit self, edit block: Block) fails Unrecoverable {
+  claim block.keeps_all_of(old block)
+  claim if fails { identical(block, old block) }
+  claim if succeeds {
+    every source in 0..block.code.sources { block.shard(source) is not none }
+  }
+
+  spec lacking = old block.code.sources - (old block).shards_here()
+  claim if lacking > 0 { fails :too_few(more) and more == lacking } else { never fails :too_few(_) }
+
   if block.needed() > 0 { fail :too_few(block.needed()) }
   pattern = pattern_of(block)
   if pattern.lost.is_empty() { return }
 
-  packets = rebuild(block, @schedule_for(pattern))
-  for i, packet in take packets {
-    block.add(pattern.lost[i], packet) catch _ { panic("a lost packet's place is empty") }
+  entry = @remember(pattern)
+  var packets = rebuild(block, @schedules.entries[entry].value)
+  for i, source in pattern.lost {
+    invariant block.keeps_all_of(old block)
+    invariant every added in pattern.lost[..i] { block.shard(added) is not none }
+
+    block.add(source, packets[i].take()) catch _ { panic("a lost packet's place is empty") }
   }
 }
 
-fn Decoder.schedule_for(edit self, pattern: Pattern) -> edit Schedule {
-  if @schedules.find_index(pattern) is some(index) { return @schedules.value(index) }
+// Returns the index of the entry that has the pattern's schedule.
+fn Decoder.remember(edit self, pattern: Pattern) -> Size {
+  claim result < @schedules.entries.size
+    and identical(@schedules.entries[result].value, Schedule.new(pattern))
+
+  if @schedules.find_index(pattern) is some(entry) { return entry }
 
   @schedules_built += 1
   _ = @schedules.put(pattern, Schedule.new(pattern), weight: 0)
-  @schedules.lookup(pattern) else panic("an entry that weighs nothing is always stored")
+  @schedules.find_index(pattern) else panic("an entry that weighs nothing is always stored")
 }
 
 // If there are parities to spare, this picks the first, which have the gentlest slopes.
 fn pattern_of(block: Block) -> Pattern {
   require block.needed() == 0
+  claim every source in 0..block.code.sources {
+    block.shard(source) is not none or result.lost.has(source)
+  }
 
   var lost = List<Count>(), parities = List<Count>()
   for source in 0..block.code.sources {
@@ -88,6 +122,8 @@ fn pattern_of(block: Block) -> Pattern {
 
 // Returns the lost packets, in order.
 fn rebuild(block: Block, schedule: Schedule) -> List<List<u8>> fails Unrecoverable {
+  claim succeeds or fails :damaged
+
   frame_size = word_size + longest_packet(block, schedule.lanes)
   var rows = Rows.new(schedule, frame_size)
   for i, lane in schedule.lanes { isolate_lost(block, lane, edit rows.frame(schedule, i)) }
