@@ -14,7 +14,9 @@ pub type Decoder {
   pub readonly schedules_built: Size = 0,
 }
   claim lru.is_well_formed(@schedules)
-  claim every entry in @schedules.entries { identical(entry.value, Schedule.new(entry.key)) }
+  claim every entry in @schedules.entries {
+    entry.key.is_ascending() and identical(entry.value, Schedule.new(entry.key))
+  }
 
 // A packet or a parity, with its number in the block.
 pub data Shard { index: Int, bytes: List<u8> }
@@ -90,6 +92,7 @@ pub fn Decoder.repair(edit self, edit block: Block) fails Unrecoverable {
 
 // Returns the index of the entry that has the pattern's schedule.
 fn Decoder.remember(edit self, pattern: Pattern) -> Size {
+  proved require pattern.is_ascending()
   claim result < @schedules.entries.size
     and identical(@schedules.entries[result].value, Schedule.new(pattern))
 
@@ -103,6 +106,7 @@ fn Decoder.remember(edit self, pattern: Pattern) -> Size {
 // If there are parities to spare, this picks the first, which have the gentlest slopes.
 fn pattern_of(block: Block) -> Pattern {
   require block.needed() == 0
+  claim result.is_ascending()
   claim every source in 0..block.code.sources {
     block.shard(source) is not none or result.lost.has(source)
   }

@@ -23,8 +23,12 @@ pub type Schedule {
   pub readonly longest_delay: Size,
   pub readonly last_start: Size,
 } where delays.size == lanes.size * lanes.size
+  claim can_run(@lanes)
 
 pub fn Schedule.new(pattern: Pattern) -> Schedule {
+  proved require pattern.is_ascending()
+  claim result.lanes.map(lane => lane.source) == pattern.lost
+
   parities = pattern.parities.sorted_by(parity => -slope_of(parity))
   starts = start_rounds(pattern.lost, parities.map(parity => slope_of(parity)))
   first = starts.min() else 0
@@ -33,6 +37,16 @@ pub fn Schedule.new(pattern: Pattern) -> Schedule {
     parity: parities[i],
     start: starts[i] - first,
   })
+
+  prove can_run(lanes) by {
+    prove every i in 0..parities.size {
+      every j in 0..i { parities[j] != parities[i] }
+    }
+
+    prove every i in 1..lanes.size { slope_of(parities[i - 1]) > slope_of(parities[i]) }
+    prove every i in 1..lanes.size { follows(lanes[i - 1], lanes[i]) }
+    a_chain_can_run(lanes)
+  }
 
   var delays = List<Size>()
   for reader in lanes {
@@ -47,6 +61,9 @@ pub fn Schedule.new(pattern: Pattern) -> Schedule {
 // rounds are counted from the first lane's start, so some may be negative.
 fn start_rounds(lost: [Count], slopes: [Slope]) -> List<Int> {
   require slopes.size == lost.size
+  claim result.size == lost.size and every i in 1..lost.size {
+    result[i] == result[i - 1] + slopes[i] * (lost[i] - lost[i - 1])
+  }
 
   var starts = List.filled(lost.size, 0)
   for i in 1..lost.size {
@@ -60,4 +77,65 @@ fn delay(reader: Lane, writer: Lane) -> Int {
   // In the reader's parity, its word w lies on the writer's word w + shift.
   shift = slope_of(reader.parity) * (reader.source - writer.source)
   reader.start - writer.start - shift
+}
+
+// The claims are written in terms of these definitions.
+
+pub spec fn Pattern.is_ascending(self) -> Bool { ascends(@lost) and ascends(@parities) }
+
+spec fn ascends(numbers: [Count]) -> Bool {
+  every i in 0..numbers.size {
+    every j in 0..i { numbers[j] < numbers[i] }
+  }
+}
+
+// The round in which the writer recovers the word that lies on the reader's first word.
+spec fn ready_in(reader: Lane, writer: Lane) -> Int {
+  writer.start + slope_of(reader.parity) * (reader.source - writer.source)
+}
+
+// No lane needs a word before it's there. Within a round, earlier lanes go first.
+spec fn can_run(lanes: [Lane]) -> Bool {
+  every later in 0..lanes.size {
+    every earlier in 0..later {
+      ready_in(lanes[later], lanes[earlier]) <= lanes[later].start
+        and ready_in(lanes[earlier], lanes[later]) < lanes[earlier].start
+    }
+  }
+}
+
+spec fn follows(earlier: Lane, later: Lane) -> Bool {
+  earlier.source < later.source
+    and slope_of(earlier.parity) > slope_of(later.parity)
+    and ready_in(later, earlier) == later.start
+}
+
+proof fn a_chain_can_run(lanes: [Lane]) {
+  require every i in 1..lanes.size { follows(lanes[i - 1], lanes[i]) }
+  claim can_run(lanes)
+
+  prove every later in 0..lanes.size {
+    every earlier in 0..later {
+      ready_in(lanes[later], lanes[earlier]) <= lanes[later].start
+        and ready_in(lanes[earlier], lanes[later]) < lanes[earlier].start
+    }
+  } by {
+    between(lanes, earlier, later)
+  }
+}
+
+// Plotted against their packets, the lanes' starts make a concave curve, so the line between any
+// two is less steep than the first one's slope, and at least as steep as the second one's.
+proof fn between(lanes: [Lane], earlier: Int, later: Int) {
+  require 0 <= earlier < later < lanes.size
+  require every i in 1..lanes.size { follows(lanes[i - 1], lanes[i]) }
+  decreases later
+  claim lanes[earlier].source < lanes[later].source
+  claim slope_of(lanes[earlier].parity) > slope_of(lanes[later].parity)
+  claim ready_in(lanes[later], lanes[earlier]) <= lanes[later].start
+  claim ready_in(lanes[earlier], lanes[later]) < lanes[earlier].start
+
+  prove follows(lanes[later - 1], lanes[later])
+
+  if earlier < later - 1 { between(lanes, earlier, later - 1) }
 }
