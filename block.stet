@@ -67,12 +67,7 @@ internal fn Block.into_packets(take self) -> List<List<u8>> {
 
   var slots = take @slots, packets = List<List<u8>>()
   slots.truncate(@code.sources)
-  spec sources = slots
-  for at, slot in take slots {
-    invariant packets.size == at and every i, packet in packets { sources[i] == some(packet) }
-
-    packets.push(slot else panic("the block has been repaired"))
-  }
+  for slot in take slots { packets.push(slot else panic("the block has been repaired")) }
 
   packets
 }

@@ -54,7 +54,6 @@ pub fn Decoder.decode(edit self, code: Code, take shards: List<Shard>) -> List<L
 
   var block = Block.new(code)
   for at, shard in take shards {
-    invariant block.code == code
     invariant every added in (old shards)[..at] { block.shard(added.index) == some(added.bytes) }
 
     block.add(shard.index, shard.bytes)
@@ -83,7 +82,6 @@ pub fn Decoder.repair(edit self, edit block: Block) fails Unrecoverable {
   entry = @remember(pattern)
   var packets = rebuild(block, @schedules.entries[entry].value)
   for i, source in pattern.lost {
-    invariant block.keeps_all_of(old block)
     invariant every added in pattern.lost[..i] { block.shard(added) is not none }
 
     block.add(source, packets[i].take()) catch _ { panic("a lost packet's place is empty") }

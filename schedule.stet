@@ -38,15 +38,7 @@ pub fn Schedule.new(pattern: Pattern) -> Schedule {
     start: starts[i] - first,
   })
 
-  prove can_run(lanes) by {
-    prove every i in 0..parities.size {
-      every j in 0..i { parities[j] != parities[i] }
-    }
-
-    prove every i in 1..lanes.size { slope_of(parities[i - 1]) > slope_of(parities[i]) }
-    prove every i in 1..lanes.size { follows(lanes[i - 1], lanes[i]) }
-    a_chain_can_run(lanes)
-  }
+  prove can_run(lanes) by { a_chain_can_run(lanes) }
 
   var delays = List<Size>()
   for reader in lanes {
