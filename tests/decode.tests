@@ -29,7 +29,7 @@ test "repeats don't count, and shards that can't be right are refused" {
 type ShortLength = Int where 0 <= it <= 40
 type ShortLengths = List<ShortLength> where 1 <= it.size <= 6
 
-test "the decoder succeeds whenever a plain one does" (lengths: ShortLengths, seed: Int) {
+test "given enough shards, it agrees with a plain decoder" (lengths: ShortLengths, seed: Int) {
   code = Code.new(lengths.size, 6)
   packets = packets_of(lengths, seed)
   shards = shards_of(code, packets)
@@ -37,10 +37,26 @@ test "the decoder succeeds whenever a plain one does" (lengths: ShortLengths, se
   for count in packets.size - 1..=packets.size + 1 {
     arrived = shuffled(shards.size, seed)[..count].map(index => (index, shards[index]))
     given = arrived.map(((index, bytes)) => Shard { index, bytes })
-    if plain.decode(packets.size, arrived) is some(expected) {
-      expect decoder.decode(code, given) == expected and expected == packets
+    if count >= packets.size {
+      expect decoder.decode(code, given) == packets
+      expect plain.decode(packets.size, arrived) == some(packets)
     } else {
       expect decoder.decode(code, given) fails :too_few(1)
     }
   }
+}
+
+// Tiny packets hardly overlap in a parity, so a search can be lucky. The decoder's count doesn't
+// depend on luck, or it couldn't say how many more shards it needs.
+test "fewer shards than packets are too few, even where a search could manage" {
+  code = Code.new(6, 6)
+  packets = packets_of([0, 0, 0, 0, 0, 0])
+  shards = shards_of(code, packets)
+  arrived = [1, 2, 3, 7, 8].map(index => (index, shards[index]))
+  var decoder = Decoder.new()
+  expect plain.decode(6, arrived) == some(packets)
+  expect decoder.decode(code, arrived.map(((index, bytes)) => Shard {
+    index,
+    bytes,
+  })) fails :too_few(1)
 }
