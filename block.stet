@@ -62,13 +62,13 @@ pub fn Block.needed(self) -> Size {
 
 // Moves the packets out of a block that has them all.
 internal fn Block.into_packets(take self) -> List<List<u8>> {
+  proved require every source in 0..@code.sources { @shard(source) is not none }
   claim result.size == old @code.sources
   claim every source, packet in result { (old self).shard(source) == some(packet) }
 
   var slots = take @slots, packets = List<List<u8>>()
   slots.truncate(@code.sources)
   for slot in take slots { packets.push(slot else panic("the block has been repaired")) }
-
   packets
 }
 
