@@ -1,3 +1,72 @@
 # zigzag
 
-An erasure code that rebuilds lost packets with shifted XORs alone. SPEC.md describes it.
+An erasure code that rebuilds lost packets with shifted XORs alone. A sender adds m parities to each block of k packets, and any k of those *shards* give back all the packets, at their original lengths. There's no multiplication of data and no lookup table. The price is that a parity is a little longer than the longest packet.
+
+Add it to a project with `stet add PATH/TO/THIS/FOLDER fec/zigzag`.
+
+```stet
+import fec/zigzag { Code, Decoder, Shard }
+
+fn main() {
+  code = Code.new(sources: 3, parities: 2)
+  packets: List<List<u8>> = [copy "Four!".bytes, copy "Dot ball.".bytes, copy "Out!".bytes]
+  parities = code.encode(packets)
+
+  // The packets are shards 0 to 2, and the parities are 3 and 4. Shards 0 and 2 get lost.
+  var decoder = Decoder.new()
+  restored = decoder.decode(code, [
+    Shard { index: 4, bytes: parities[1] },
+    Shard { index: 1, bytes: packets[1] },
+    Shard { index: 3, bytes: parities[0] },
+  ])
+
+  for packet in restored { Console.print(packet.utf8_lossy()) }
+}
+```
+
+demo/main.stet takes shards one at a time, as a player would. Build it with `stet build demo/main.stet -o tmp/demo`.
+
+| Call | What it does |
+|-|-|
+| `Code.new(sources, parities)` | Chooses k and m. |
+| `code.encode(packets)` | Returns the m parities. The packets are sent unchanged. |
+| `code.max_overhang()` | The most bytes by which a parity is longer than the longest packet. |
+| `Decoder.new(max_schedules: 256)` | Makes a decoder. Keep it for the whole stream, since it remembers the schedules of recent loss patterns. |
+| `decoder.decode(code, shards)` | Returns all the packets. It fails with `:too_few(n)` if it needs n more shards. |
+| `Block.new(code)`, `block.add(index, bytes)` | Collects shards as they arrive. |
+| `block.needed()`, `block.shard(index)` | Says how many more are needed, and returns one that's here. |
+| `decoder.repair(edit block)` | Puts the missing packets in the block, or fails as `decode` does. |
+
+Your transport has to carry each shard's block and index, and drop damaged shards, as UDP's checksum does. **There's no checksum here.** The decoder fails with `:damaged` if sizes or lengths don't fit together, but other damage gives wrong packets.
+
+## The format
+A word is 8 bytes. A packet's *frame* is its length, as a little-endian word, and then its bytes. Parities 0, 1, 2, 3, 4… have the *slopes* 0, 1, −1, 2, −2…, and a parity is the XOR of all the frames, padded with zeros to one length, and each slid that many words further than the one before.
+
+    slope 0     a0 a1 a2 a3          slope 1     a0 a1 a2 a3
+              ^ b0 b1 b2 b3                    ^    b0 b1 b2 b3
+
+If both packets are lost, `a0` is exposed on the right. That uncovers `b0` on the left, which uncovers `a1` on the right, and so on. schedule.stet works out that order for any loss, and unzip.stet follows it.
+
+A parity is `8 * (1 + |slope| * (k - 1))` bytes longer than the longest packet. So **the overhang is at most `8 * (1 + (m / 2) * (k - 1))` bytes**, where `m / 2` rounds down. It grows with both k and m, so leave room for it in your datagrams.
+
+## Speed
+bench/main.stet measured these on one core of an AMD EPYC server, with packets of 1,316 bytes. It hasn't been timed on a phone.
+
+| k + m | Most overhang | Encode | Repair 1 loss | Repair m losses |
+|-|-:|-:|-:|-:|
+| 10 + 4 | 152 bytes | 1.0 µs | 0.4 µs | 1.4 µs |
+| 32 + 8 | 1,000 bytes | 5.9 µs | 0.9 µs | 8.7 µs |
+
+## What's proved
+These hold for every call that returns or fails.
+- `encode` returns m parities whenever it's given k packets, and none of them is longer than the longest packet by more than the bound.
+- A shard that arrived is never rewritten, by `add` or by `repair`, and `decode` returns each packet that arrived as it was. A failed `add` or `repair` leaves the block unchanged.
+- `repair` fails with `:too_few(n)` exactly when the block has n fewer different shards than k, and `needed` gives the same n. If `repair` succeeds, the block has a packet in every place.
+- For every loss pattern, the schedule's order never needs a word before that word has been recovered.
+- A remembered schedule is the same as one that's worked out afresh.
+
+## What's only tested
+- **That the rebuilt packets are the right ones,** and that intact shards are never called damaged. The tests try every set of shards of every code up to 6 + 6, generated blocks up to 16 + 12, and up to 12 losses from 40 packets. They compare the encoder and the decoder with plain versions. test/large.stet adds 16 MiB packets, a million packets, and 256 losses at once.
+- That `decode` passes on the same count of missing shards as `repair`.
+- That junk shards don't cause a panic. The indexes and sums that aren't proved safe are checked at run time.
+- That recurring patterns reuse their schedules.
