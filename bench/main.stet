@@ -5,7 +5,7 @@ import zigzag { Block, Code, Decoder }
 import extra/timing
 
 // The usual payload of a video packet: seven MPEG-TS cells.
-const packet_size = 1316
+const video_size = 1316
 
 // Blocks that have each lost this many packets, in different places.
 fn blocks_after_loss(code: Code, packets: [List<u8>], lost: Int) -> List<Block> {
@@ -20,7 +20,7 @@ fn blocks_after_loss(code: Code, packets: [List<u8>], lost: Int) -> List<Block> 
   })
 }
 
-fn time_code(code: Code, losses: [Int]) {
+fn time_code(code: Code, packet_size: Size, losses: [Int]) {
   var rng = random.new(1), decoder = Decoder.new()
   packets = List.filled_by(code.sources, _ => List.filled_by(packet_size, _ => u8(rng.below(256))))
   block_size = code.sources * packet_size
@@ -62,7 +62,12 @@ fn time_code(code: Code, losses: [Int]) {
 }
 
 fn main() {
-  time_code(Code.new(10, 4), [1, 2, 3, 4])
-  time_code(Code.new(32, 8), [1, 4, 6, 8])
-  time_code(Code.new(100, 20), [2, 20])
+  time_code(Code.new(10, 4), video_size, [1, 2, 3, 4])
+  time_code(Code.new(32, 8), video_size, [1, 4, 6, 8])
+  time_code(Code.new(100, 20), video_size, [2, 20])
+
+  // Blocks that are nothing like video.
+  time_code(Code.new(3, 2), 10, [1, 2])
+  time_code(Code.new(200, 8), 40, [1, 8])
+  time_code(Code.new(8, 4), 200_000, [1, 4])
 }
