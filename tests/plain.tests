@@ -1,12 +1,17 @@
 // A slow and obvious version of the code, which shares nothing with the package.
 
-// How many bytes a parity slides a packet, compared with the packet that it slides least.
-fn slide(sources: Int, parity: Int, source: Int) -> Int {
+fn slope_of(parity: Int) -> Int {
   var slope = 0
   for _ in 0..parity {
     slope = if slope > 0 { -slope } else { 1 - slope }
   }
 
+  slope
+}
+
+// How many bytes a parity slides a packet, compared with the packet that it slides least.
+fn slide(sources: Int, parity: Int, source: Int) -> Int {
+  slope = slope_of(parity)
   8 * (slope * source - min(0, slope * (sources - 1)))
 }
 
@@ -31,9 +36,7 @@ pub fn decode(sources: Int, shards: [(Int, List<u8>)]) -> List<List<u8>>? {
   room = 8 + (shards.map(((_, bytes)) => bytes.size).max() else 0)
   var frames = List.filled(sources, List<u8?>.filled(room, none))
   for (index, bytes) in shards {
-    if index >= sources { continue }
-    frame = concat([u64(bytes.size).le_bytes(), bytes])
-    frames[index] = List.filled_by(room, i => some(frame.get(i) else 0))
+    if index < sources { frames[index] = known_frame(bytes, room) }
   }
 
   var is_stuck = false
@@ -53,6 +56,54 @@ pub fn decode(sources: Int, shards: [(Int, List<u8>)]) -> List<List<u8>>? {
     bytes = frame.filter_map(byte => byte)
     copy bytes[8..8 + Int(bytes.load_le64(0))]
   })
+}
+
+// Says exactly what the package makes of enough shards, even damaged ones. It returns none for
+// `:damaged`. The first lost packet is read from the parity with the highest slope, and so on, and
+// each only from the words that its own frame lies on.
+pub fn repair(sources: Int, shards: [List<u8>?]) -> List<List<u8>>? {
+  indexes = List.filled_by(shards.size, i => i)
+  lost = indexes.filter(i => i < sources and shards[i] is none)
+  if lost.is_empty() { return shards[..sources].filter_map(packet => packet) }
+
+  spare = indexes.filter(i => i >= sources and shards[i] is not none)
+  used = spare[..lost.size].sorted_by(i => -slope_of(i - sources))
+  parities = used.filter_map(i => shards[i])
+  slides = used.map(i => List.filled_by(sources, source => slide(sources, i - sources, source)))
+  sizes = List.filled_by(used.size, i => parities[i].size - 8 - (slides[i].max() else 0))
+  longest = sizes[0]
+  if longest < 0 or sizes.any(size => size != longest) { return none }
+  if shards[..sources].any(slot => slot is some(packet) and packet.size > longest) { return none }
+
+  room = (8 + longest).round_up(8)
+  var frames = shards[..sources].map(slot => match slot {
+    some(packet) => known_frame(packet, room)
+    none => List<u8?>.filled(room, none)
+  })
+
+  var done = List.filled(lost.size, 0)
+  while done.any(count => count < room) {
+    for i, source in lost {
+      if done[i] == room { continue }
+      at = slides[i][source] + done[i]
+      _ = solve(edit frames, slides[i], at, parities[i].get(at) else 0)
+      if frames[source][done[i]] is not none { done[i] += 1 }
+    }
+  }
+
+  var packets = List<List<u8>>()
+  for frame in frames {
+    bytes = frame.filter_map(byte => byte)
+    if bytes.load_le64(0) > u64(longest) { return none }
+    packets.push(copy bytes[8..8 + Int(bytes.load_le64(0))])
+  }
+
+  packets
+}
+
+fn known_frame(packet: [u8], room: Int) -> List<u8?> {
+  frame = concat([u64(packet.size).le_bytes(), packet])
+  List.filled_by(room, i => some(frame.get(i) else 0))
 }
 
 // Returns whether the parity's byte at this position gave a new byte of a frame.
