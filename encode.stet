@@ -2,7 +2,9 @@
 
 part of code
 
+import hint
 import ./mix { mix_frame }
+import ./quad { Chunks, Quad, chunk_size, max_gentle, quad_chunks, quad_size, xor_chunk }
 
 pub data WrongPacketCount { expected: Int, given: Int }
 
@@ -13,9 +15,9 @@ pub WrongPacketCount is Shown {
 // Returns the parities of a block of packets, which may have any lengths. The packets themselves
 // are sent as they are, as shards 0 to sources - 1, and parity j is shard sources + j.
 pub fn Code.encode(self, packets: [List<u8>]) -> List<List<u8>> fails WrongPacketCount {
-  claim fails == (packets.size != @sources)
-  claim if succeeds { result.size == @parities }
-  claim if succeeds {
+  tested claim fails == (packets.size != @sources)
+  tested claim if succeeds { result.size == @parities }
+  tested claim if succeeds {
     every parity in result {
       any packet in packets { parity.size <= packet.size + @max_overhang() }
     }
@@ -26,7 +28,60 @@ pub fn Code.encode(self, packets: [List<u8>]) -> List<List<u8>> fails WrongPacke
   }
 
   longest = packets.max_by(packet => packet.size) else panic("a code has at least one source")
-  List.filled_by(@parities, parity => @build_parity(packets, parity, longest.size))
+  gentle = if @sources >= quad_size { min(@parities, max_gentle) } else { 0 }
+  var parities = @build_gentle(packets, gentle, longest.size)
+  for parity in gentle..@parities { parities.push(@build_parity(packets, parity, longest.size)) }
+  parities
+}
+
+// Builds the first few parities together, four packets at a time.
+fn Code.build_gentle(self, packets: [List<u8>], count: Count, longest: Size) -> List<List<u8>> {
+  require packets.size == @sources
+
+  var parities = List<List<u8>>()
+  parities.reserve_exact(@parities)
+  if count == 0 { return parities }
+
+  // A quad writes whole chunks, so the parities start out a little too long.
+  chunks = quad_chunks(count, word_size + longest)
+  for parity in 0..count {
+    last_quad = word_size * slope_of(parity).abs() * (@sources - quad_size)
+    parities.push(List.filled(last_quad + chunks * chunk_size, 0))
+  }
+
+  match count {
+    1 => @mix_quads<1>(edit parities, packets, chunks)
+    2 => @mix_quads<2>(edit parities, packets, chunks)
+    3 => @mix_quads<3>(edit parities, packets, chunks)
+    4 => @mix_quads<4>(edit parities, packets, chunks)
+    5 => @mix_quads<5>(edit parities, packets, chunks)
+    6 => @mix_quads<6>(edit parities, packets, chunks)
+    7 => @mix_quads<7>(edit parities, packets, chunks)
+    else => @mix_quads<max_gentle>(edit parities, packets, chunks)
+  }
+
+  for parity, edit bytes in parities { bytes.truncate(longest + @overhang(parity)) }
+  parities
+}
+
+simd fn Code.mix_quads<n>(self, edit parities: [List<u8>], packets: [List<u8>], chunks: Chunks) {
+  require n <= parities.size and quad_size <= @sources == packets.size
+
+  hint.no_inline()
+  for next in 0..@sources by quad_size {
+    // allow(slow-guard): Checking each parity once saves checking it for every chunk.
+    xor_quad<n>(edit parities, Quad.new(@sources, next, source => packets[source]), chunks)
+  }
+}
+
+inline fn xor_quad<n>(edit parities: [List<u8>], quad: Quad, chunks: Chunks) {
+  require every parity in 0..n {
+    quad.offset(parity) + chunks * chunk_size <= parities[parity].size
+  }
+
+  quad.mix<n>(chunks, (parity, at, sum) => {
+    xor_chunk(edit parities[parity], quad.offset(parity) + at, sum)
+  })
 }
 
 simd fn Code.build_parity(self, packets: [List<u8>], parity: Count, longest: Size) -> List<u8> {

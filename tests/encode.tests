@@ -14,6 +14,15 @@ test "the parities match a plain version" (lengths: Lengths, parities: Parities,
   expect Code.new(packets.size, parities).encode(packets) == plain.encode(packets, parities)
 }
 
+// The encoder takes four packets at a time, in chunks of 64 bytes, for up to eight parities.
+test "a packet may end anywhere in a chunk, and a block anywhere in a quad" {
+  code = Code.new(each(3..=8), 9)
+  for length in 0..=200 {
+    packets = packets_of(List.filled_by(code.sources, i => max(0, length - i % 3 * 37)))
+    expect code.encode(packets) == plain.encode(packets, code.parities)
+  }
+}
+
 test "the longest parity meets the bound exactly" (lengths: Lengths, parities: Parities) {
   code = Code.new(lengths.size, parities + 1)
   longest_parity = code.encode(packets_of(lengths)).map(parity => parity.size).max()
