@@ -53,6 +53,11 @@ pub fn Block.shard(self, index: Int) -> read List<u8>? {
   try slot
 }
 
+// Returns a shard's bytes, or no bytes if it's missing.
+internal inline fn Block.bytes_of(self, index: Size) -> [u8] {
+  if @slots[index] is some(bytes) { bytes[..] } else { [] }
+}
+
 // How many more shards it takes to have all the packets. Any that aren't here yet will do.
 pub fn Block.needed(self) -> Size {
   claim result == max(0, @code.sources - @shards_here())

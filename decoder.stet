@@ -3,13 +3,16 @@
 import lru { Lru }
 import ./block { Block, Rejected }
 import ./code { Code, Count, word_size }
-import ./mix { mix_frame, read_frame }
+import ./isolate { isolate_lost, parity_of }
+import ./mix { read_frame }
+import ./rows { Rows }
 import ./schedule { Lane, Pattern, Schedule }
-import ./unzip { Rows }
+import ./unzip { unzip }
 
 // Keep one for a whole stream, so that it can reuse its schedules. It works with any code.
 pub type Decoder {
   schedules: Lru<Pattern, Schedule>,
+  rows: Rows,
   // How many repairs had to work out their schedule.
   pub readonly schedules_built: Size = 0,
 }
@@ -39,14 +42,14 @@ pub Unrecoverable is Shown {
 
 // The decoder remembers the schedules of the loss patterns that it has seen most recently.
 pub fn Decoder.new(max_schedules: MaxSchedules = 256) -> Decoder {
-  Decoder { schedules: Lru.new(max_entries: max_schedules, max_weight: 0) }
+  Decoder { schedules: Lru.new(max_entries: max_schedules, max_weight: 0), rows: Rows.new() }
 }
 
 // Returns all of a block's packets, in order, from the shards that arrived, in any order. To take
 // shards one at a time, use a Block and `repair`.
 pub fn Decoder.decode(edit self, code: Code, take shards: List<Shard>) -> List<List<u8>>
     fails Rejected | Unrecoverable {
-  claim if succeeds {
+  tested claim if succeeds {
     result.size == code.sources and every shard in old shards {
       shard.index >= code.sources or (shard.index >= 0 and result[shard.index] == shard.bytes)
     }
@@ -66,21 +69,30 @@ pub fn Decoder.decode(edit self, code: Code, take shards: List<Shard>) -> List<L
 // Rebuilds a block's missing packets, so that block.shard(i) has each of them. After a failure the
 // block is as it was, so more shards can be added.
 pub fn Decoder.repair(edit self, edit block: Block) fails Unrecoverable {
-  claim block.keeps_all_of(old block)
-  claim if fails { identical(block, old block) }
-  claim if succeeds {
+  tested claim block.keeps_all_of(old block)
+  tested claim if fails { identical(block, old block) }
+  tested claim if succeeds {
     every source in 0..block.code.sources { block.shard(source) is not none }
   }
 
   spec lacking = old block.code.sources - (old block).shards_here()
-  claim if lacking > 0 { fails :too_few(more) and more == lacking } else { never fails :too_few(_) }
+  tested claim if lacking > 0 {
+    fails :too_few(more) and more == lacking
+  } else {
+    never fails :too_few(_)
+  }
 
   if block.needed() > 0 { fail :too_few(block.needed()) }
   pattern = pattern_of(block)
   if pattern.lost.is_empty() { return }
 
   entry = @remember(pattern)
-  var packets = rebuild(block, @schedules.entries[entry].value)
+  var packets = rebuild(block, @schedules.entries[entry].value, edit @rows) catch e {
+    @rows.release()
+    fail e
+  }
+
+  @rows.release()
   for i, source in pattern.lost {
     invariant every added in pattern.lost[..i] { block.shard(added) is not none }
 
@@ -91,7 +103,7 @@ pub fn Decoder.repair(edit self, edit block: Block) fails Unrecoverable {
 // Returns the index of the entry that has the pattern's schedule.
 fn Decoder.remember(edit self, pattern: Pattern) -> Size {
   proved require pattern.is_ascending()
-  claim result < @schedules.entries.size
+  tested claim result < @schedules.entries.size
     and identical(@schedules.entries[result].value, Schedule.new(pattern))
 
   if @schedules.find_index(pattern) is some(entry) { return entry }
@@ -104,8 +116,8 @@ fn Decoder.remember(edit self, pattern: Pattern) -> Size {
 // If there are parities to spare, this picks the first, which have the gentlest slopes.
 fn pattern_of(block: Block) -> Pattern {
   require block.needed() == 0
-  claim result.is_ascending()
-  claim every source in 0..block.code.sources {
+  tested claim result.is_ascending()
+  tested claim every source in 0..block.code.sources {
     block.shard(source) is not none or result.lost.has(source)
   }
 
@@ -123,16 +135,17 @@ fn pattern_of(block: Block) -> Pattern {
 }
 
 // Returns the lost packets, in order.
-fn rebuild(block: Block, schedule: Schedule) -> List<List<u8>> fails Unrecoverable {
-  claim succeeds or fails :damaged
+fn rebuild(block: Block, schedule: Schedule, edit rows: Rows) -> List<List<u8>>
+    fails Unrecoverable {
+  tested claim succeeds or fails :damaged
 
   frame_size = word_size + longest_packet(block, schedule.lanes)
-  var rows = Rows.new(schedule, frame_size)
-  for i, lane in schedule.lanes { isolate_lost(block, lane, edit rows.frame(schedule, i)) }
-  rows.unzip(schedule)
+  isolate_lost(block, schedule, frame_size, edit rows)
+  unzip(edit rows, block.code, schedule)
 
   List.filled_by(schedule.lanes.size, i => {
-    packet = read_frame(rows.frame(schedule, i)[..frame_size]) else fail Unrecoverable.damaged
+    start = rows.start(i, block.code.offset(schedule.lanes[i].parity, schedule.lanes[i].source))
+    packet = read_frame(rows.bytes[start..start + frame_size]) else fail Unrecoverable.damaged
     copy packet
   })
 }
@@ -152,24 +165,4 @@ fn longest_packet(block: Block, lanes: [Lane]) -> Size fails Unrecoverable {
 
 fn size_without_overhang(block: Block, lane: Lane) -> Int {
   parity_of(block, lane).size - block.code.overhang(lane.parity)
-}
-
-// Fills a row of zeros with the stretch of the lane's parity that its packet lies in, and takes out
-// the packets that arrived. What's left is a mix of lost packets alone.
-simd fn isolate_lost(block: Block, lane: Lane, edit row: [u8]) {
-  start = block.code.offset(lane.parity, lane.source)
-
-  // A row is whole words, and a parity may stop short of that.
-  stretch = parity_of(block, lane)[start..].first_items(row.size)
-  row[..stretch.size].copy_from(stretch)
-
-  for source in 0..block.code.sources {
-    if block.shard(source) is some(packet) {
-      mix_frame(edit row, packet, block.code.offset(lane.parity, source) - start)
-    }
-  }
-}
-
-fn parity_of(block: Block, lane: Lane) -> [u8] {
-  block.shard(block.code.sources + lane.parity) else panic("a lane's parity has arrived")
 }

@@ -17,17 +17,15 @@ pub data Lane { source: Count, parity: Count, start: Size }
 
 pub type Schedule {
   pub readonly lanes: List<Lane>,
-  // For lanes a and b, item a * lanes.size + b says how many rounds ago b recovered the word that
-  // a needs now.
-  pub readonly delays: List<Size>,
-  pub readonly longest_delay: Size,
+  // The most words by which a lane's parity slides another lost packet from the lane's own.
+  pub readonly reach: Size,
   pub readonly last_start: Size,
-} where delays.size == lanes.size * lanes.size
+}
   claim can_run(@lanes)
 
 pub fn Schedule.new(pattern: Pattern) -> Schedule {
   proved require pattern.is_ascending()
-  claim result.lanes.map(lane => lane.source) == pattern.lost
+  tested claim result.lanes.map(lane => lane.source) == pattern.lost
 
   parities = pattern.parities.sorted_by(parity => -slope_of(parity))
   starts = start_rounds(pattern.lost, parities.map(parity => slope_of(parity)))
@@ -40,14 +38,17 @@ pub fn Schedule.new(pattern: Pattern) -> Schedule {
 
   prove can_run(lanes) by { a_chain_can_run(lanes) }
 
-  var delays = List<Size>()
-  for reader in lanes {
-    for writer in lanes { delays.push(delay(reader, writer)) }
+  var reach: Size = 0
+  for lane in lanes {
+    reach = max(reach, lane.shift(lanes[0]).abs())
+    reach = max(reach, lane.shift(lanes[lanes.size - 1]).abs())
   }
 
-  longest_delay = delays.max() else 0
-  Schedule { lanes, delays, longest_delay, last_start: (starts.max() else 0) - first }
+  Schedule { lanes, reach, last_start: (starts.max() else 0) - first }
 }
+
+// In this lane's parity, its word w lies on the other lane's word w + shift.
+pub fn Lane.shift(self, other: Lane) -> Int { slope_of(@parity) * (@source - other.source) }
 
 // Each lane starts so that it needs the very word that the lane before has just recovered. The
 // rounds are counted from the first lane's start, so some may be negative.
@@ -63,12 +64,6 @@ fn start_rounds(lost: [Count], slopes: [Slope]) -> List<Int> {
   }
 
   starts
-}
-
-fn delay(reader: Lane, writer: Lane) -> Int {
-  // In the reader's parity, its word w lies on the writer's word w + shift.
-  shift = slope_of(reader.parity) * (reader.source - writer.source)
-  reader.start - writer.start - shift
 }
 
 // The claims are written in terms of these definitions.

@@ -4,14 +4,15 @@ test "two lost packets, worked by hand" {
   schedule = Schedule.new(Pattern { lost: [1, 3], parities: [0, 1] })
   expect schedule.lanes
     == [Lane { source: 1, parity: 1, start: 0 }, Lane { source: 3, parity: 0, start: 0 }]
-  expect schedule.delays == [0, 2, 0, 0]
+  expect schedule.lanes[0].shift(schedule.lanes[1]) == -2
+  expect schedule.lanes[1].shift(schedule.lanes[0]) == 0
 }
 
 test "the lanes take the slopes from highest to lowest" {
   schedule = Schedule.new(Pattern { lost: [0, 2, 3, 7], parities: [0, 1, 2, 3] })
   expect schedule.lanes.map(lane => lane.parity) == [3, 1, 0, 2]
   expect schedule.lanes.map(lane => lane.start) == [2, 4, 4, 0]
-  expect schedule.last_start == 4 and schedule.longest_delay == 16
+  expect schedule.last_start == 4 and schedule.reach == 14
 }
 
 test "no word is needed before it has been recovered" (lost_bits: u16, parity_bits: u16) {

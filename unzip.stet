@@ -1,67 +1,56 @@
 // Carries out a schedule, a word at a time.
 
-import ./code { word_size }
+import ./code { Code, word_size }
+import ./rows { Rows }
 import ./schedule { Lane, Schedule }
 
-// The decoder's workspace, with a row for each lane and a column for each round. A row starts as a
-// stretch of a parity, and ends as a lost packet's frame. It has zeros on both sides, for the words
-// that another lane reads from before the frame's start or past its end.
-pub type Rows { bytes: List<u8>, row_size: Size, margin: Size, frame_words: Size }
-
-pub fn Rows.new(schedule: Schedule, frame_size: Size) -> Rows {
-  frame_words = frame_size.ceil_div(word_size)
-  margin = schedule.longest_delay * word_size
-  row_size = margin + (schedule.last_start + frame_words) * word_size
-  Rows { bytes: List.filled(schedule.lanes.size * row_size, 0), row_size, margin, frame_words }
-}
-
-// The part of a lane's row that holds its frame.
-pub fn Rows.frame(self, schedule: Schedule, lane: Size) -> edit [u8] {
-  at = lane * @row_size + @margin + schedule.lanes[lane].start * word_size
-  @bytes[at..at + @frame_words * word_size]
-}
-
 // Takes the other lost packets out of each row, which leaves the row's own.
-pub fn Rows.unzip(edit self, schedule: Schedule) {
+pub fn unzip(edit rows: Rows, code: Code, schedule: Schedule) {
   // Small losses are the usual ones, so each has its own unrolled loop.
   match schedule.lanes.size {
     0 | 1 => {}
-    2 => @unzip_few<2>(schedule)
-    3 => @unzip_few<3>(schedule)
-    4 => @unzip_few<4>(schedule)
-    5 => @unzip_few<5>(schedule)
-    6 => @unzip_few<6>(schedule)
-    else => @unzip_many(schedule)
+    2 => unzip_few<2>(edit rows, code, schedule)
+    3 => unzip_few<3>(edit rows, code, schedule)
+    4 => unzip_few<4>(edit rows, code, schedule)
+    5 => unzip_few<5>(edit rows, code, schedule)
+    6 => unzip_few<6>(edit rows, code, schedule)
+    else => unzip_many(edit rows, code, schedule)
   }
 }
 
 // The offset of the word in the writer's row that the reader uses in round 0. Each round moves it
-// on by a word. A lane's tap on its own row is the word that it's recovering.
-fn Rows.tap(self, schedule: Schedule, reader: Size, writer: Size) -> Size {
-  delay = schedule.delays[reader * schedule.lanes.size + writer]
-  writer * @row_size + @margin - delay * word_size
+// on by a word. A lane's tap on its own row is the word that it's recovering. A packet that's slid
+// further than its length only ever gives zeros, and the row's margin has enough of those.
+fn tap(rows: Rows, code: Code, lanes: [Lane], reader: Size, writer: Size) -> Size {
+  shift = lanes[reader].shift(lanes[writer]).clamp(-rows.words, rows.words)
+  row = rows.start(writer, code.offset(lanes[writer].parity, lanes[writer].source))
+  row + (shift - lanes[reader].start) * word_size
 }
 
-fn Rows.unzip_few<n>(edit self, schedule: Schedule) {
+fn unzip_few<n>(edit rows: Rows, code: Code, schedule: Schedule) {
   var taps = [[Size(0); n]; n], starts = [Size(0); n]
   for reader in 0..n {
     starts[reader] = schedule.lanes[reader].start
-    for writer in 0..n { taps[reader][writer] = @tap(schedule, reader, writer) }
+    for writer in 0..n {
+      taps[reader][writer] = tap(rows, code, schedule.lanes, reader, writer)
+    }
   }
 
   // allow(slow-guard): Checking each tap once saves checking it in every round.
-  run_unrolled<n>(edit @bytes, taps, starts, @frame_words, schedule.last_start + @frame_words)
+  run_unrolled<n>(edit rows.bytes, taps, starts, rows.words, schedule.last_start + rows.words)
 }
 
-fn Rows.unzip_many(edit self, schedule: Schedule) {
+fn unzip_many(edit rows: Rows, code: Code, schedule: Schedule) {
   var taps = List<Size>()
-  taps.reserve(schedule.delays.size)
+  taps.reserve(schedule.lanes.size * schedule.lanes.size)
   for reader in 0..schedule.lanes.size {
-    for writer in 0..schedule.lanes.size { taps.push(@tap(schedule, reader, writer)) }
+    for writer in 0..schedule.lanes.size {
+      taps.push(tap(rows, code, schedule.lanes, reader, writer))
+    }
   }
 
   // allow(slow-guard): Checking each tap once saves checking it in every round.
-  run(edit @bytes, taps, schedule.lanes, @frame_words, schedule.last_start + @frame_words)
+  run(edit rows.bytes, taps, schedule.lanes, rows.words, schedule.last_start + rows.words)
 }
 
 fn run(edit bytes: [u8], taps: [Size], lanes: [Lane], words: Size, rounds: Size) {

@@ -78,3 +78,11 @@ test "generated streams match the plain version, intact or damaged" (seed: Int) 
     compare_block(edit rng, edit decoder, code, rng.between(0, most_bytes))
   }
 }
+
+// The decoder keeps its workspace, so each block finds the scraps of the one before.
+test "blocks of very different sizes can share a decoder" {
+  var rng = random.new(each(0..4)), decoder = Decoder.new()
+  for longest in [1500, 0, 700, 20_000, 9, 1500, 64, 56] {
+    compare_block(edit rng, edit decoder, Code.new(rng.between(4, 12), 9), longest)
+  }
+}

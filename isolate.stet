@@ -1,0 +1,121 @@
+// Takes the packets that arrived out of the parities. What's left is a mix of lost packets alone.
+
+import hint
+import ./block { Block }
+import ./code { Code, Count, word_size }
+import ./mix { mix_frame }
+import ./quad { Chunks, Quad, chunk_size, max_gentle, quad_chunks, quad_size, xor_chunk }
+import ./rows { Rows }
+import ./schedule { Lane, Schedule }
+
+// Lays out the rows, and fills each with its lane's stretch of the mix.
+pub fn isolate_lost(block: Block, schedule: Schedule, frame_size: Size, edit rows: Rows) {
+  code = block.code
+  gentle = count_gentle(code, schedule.lanes, frame_size)
+  rows.arrange(
+    schedule,
+    frame_size,
+    spill: if gentle > 0 { code.overhang(gentle - 1) + chunk_size } else { 0 },
+  )
+
+  var origins = [Size(0); max_gentle], in_use = [false; max_gentle]
+  for i, lane in schedule.lanes {
+    offset = code.offset(lane.parity, lane.source)
+    start = rows.start(i, offset)
+    edit row = rows.bytes[start..start + rows.words * word_size]
+    copy_stretch(block, lane, offset, edit row)
+    if lane.parity < gentle {
+      origins[lane.parity] = start - offset
+      in_use[lane.parity] = true
+    } else {
+      mix_one_by_one(block, lane, offset, edit row)
+    }
+  }
+
+  chunks = quad_chunks(gentle, frame_size)
+  match gentle {
+    0 => {}
+    1 => mix_quads<1>(block, edit rows.bytes, origins, in_use, chunks)
+    2 => mix_quads<2>(block, edit rows.bytes, origins, in_use, chunks)
+    3 => mix_quads<3>(block, edit rows.bytes, origins, in_use, chunks)
+    4 => mix_quads<4>(block, edit rows.bytes, origins, in_use, chunks)
+    5 => mix_quads<5>(block, edit rows.bytes, origins, in_use, chunks)
+    6 => mix_quads<6>(block, edit rows.bytes, origins, in_use, chunks)
+    7 => mix_quads<7>(block, edit rows.bytes, origins, in_use, chunks)
+    else => mix_quads<max_gentle>(block, edit rows.bytes, origins, in_use, chunks)
+  }
+
+  for i, lane in schedule.lanes {
+    rows.clear_margins(rows.start(i, code.offset(lane.parity, lane.source)))
+  }
+}
+
+// How many of the first parities to mix a quad at a time. That covers a whole parity, so it doesn't
+// pay where a row is only a small part of one.
+fn count_gentle(code: Code, lanes: [Lane], frame_size: Size) -> Count {
+  if code.sources < quad_size { return 0 }
+
+  var count: Count = 0
+  for lane in lanes {
+    if lane.parity < max_gentle and code.overhang(lane.parity) / 4 <= frame_size {
+      count = max(count, lane.parity + 1)
+    }
+  }
+
+  count
+}
+
+pub fn parity_of(block: Block, lane: Lane) -> [u8] {
+  block.shard(block.code.sources + lane.parity) else panic("a lane's parity has arrived")
+}
+
+// A row is whole words, and a parity may stop short of that.
+fn copy_stretch(block: Block, lane: Lane, offset: Size, edit row: [u8]) {
+  stretch = parity_of(block, lane)[offset..].first_items(row.size)
+  row.store_le64(row.size - word_size, 0)
+  row[..stretch.size].copy_from(stretch)
+}
+
+simd fn mix_one_by_one(block: Block, lane: Lane, offset: Size, edit row: [u8]) {
+  for source in 0..block.code.sources {
+    if block.shard(source) is some(packet) {
+      mix_frame(edit row, packet, block.code.offset(lane.parity, source) - offset)
+    }
+  }
+}
+
+simd fn mix_quads<n>(
+  block: Block,
+  edit bytes: [u8],
+  origins: [Size; max_gentle],
+  in_use: [Bool; max_gentle],
+  chunks: Chunks,
+) {
+  require quad_size <= block.code.sources
+
+  hint.no_inline()
+  for next in 0..block.code.sources by quad_size {
+    quad = Quad.new(block.code.sources, next, source => block.bytes_of(source))
+
+    // allow(slow-guard): Checking each row once saves checking it for every chunk.
+    xor_quad<n>(edit bytes, origins, in_use, quad, chunks)
+  }
+}
+
+inline fn xor_quad<n>(
+  edit bytes: [u8],
+  origins: [Size; max_gentle],
+  in_use: [Bool; max_gentle],
+  quad: Quad,
+  chunks: Chunks,
+) {
+  require every parity in 0..n {
+    origins[parity] + quad.offset(parity) + chunks * chunk_size <= bytes.size
+  }
+
+  quad.mix<n>(chunks, (parity, at, sum) => {
+    if parity == n - 1 or in_use[parity] {
+      xor_chunk(edit bytes, origins[parity] + quad.offset(parity) + at, sum)
+    }
+  })
+}
