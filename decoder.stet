@@ -88,11 +88,11 @@ pub fn Decoder.repair(edit self, edit block: Block) fails Unrecoverable {
 
   entry = @remember(pattern)
   var packets = rebuild(block, @schedules.entries[entry].value, edit @rows) catch e {
-    @rows.release()
+    @rows.free_if_large()
     fail e
   }
 
-  @rows.release()
+  @rows.free_if_large()
   for i, source in pattern.lost {
     invariant every added in pattern.lost[..i] { block.shard(added) is not none }
 
@@ -141,11 +141,10 @@ fn rebuild(block: Block, schedule: Schedule, edit rows: Rows) -> List<List<u8>>
 
   frame_size = word_size + longest_packet(block, schedule.lanes)
   isolate_lost(block, schedule, frame_size, edit rows)
-  unzip(edit rows, block.code, schedule)
+  unzip(edit rows, schedule)
 
   List.filled_by(schedule.lanes.size, i => {
-    start = rows.start(i, block.code.offset(schedule.lanes[i].parity, schedule.lanes[i].source))
-    packet = read_frame(rows.bytes[start..start + frame_size]) else fail Unrecoverable.damaged
+    packet = read_frame(rows.row(i)[..frame_size]) else fail Unrecoverable.damaged
     copy packet
   })
 }

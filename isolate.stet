@@ -13,6 +13,7 @@ pub fn isolate_lost(block: Block, schedule: Schedule, frame_size: Size, edit row
   code = block.code
   gentle = count_gentle(code, schedule.lanes, frame_size)
   rows.arrange(
+    code,
     schedule,
     frame_size,
     spill: if gentle > 0 { code.overhang(gentle - 1) + chunk_size } else { 0 },
@@ -21,14 +22,12 @@ pub fn isolate_lost(block: Block, schedule: Schedule, frame_size: Size, edit row
   var origins = [Size(0); max_gentle], in_use = [false; max_gentle]
   for i, lane in schedule.lanes {
     offset = code.offset(lane.parity, lane.source)
-    start = rows.start(i, offset)
-    edit row = rows.bytes[start..start + rows.words * word_size]
-    copy_stretch(block, lane, offset, edit row)
+    copy_stretch(block, lane, offset, edit rows.row(i))
     if lane.parity < gentle {
-      origins[lane.parity] = start - offset
+      origins[lane.parity] = rows.starts[i] - offset
       in_use[lane.parity] = true
     } else {
-      mix_one_by_one(block, lane, offset, edit row)
+      mix_one_by_one(block, lane, offset, edit rows.row(i))
     }
   }
 
@@ -45,9 +44,7 @@ pub fn isolate_lost(block: Block, schedule: Schedule, frame_size: Size, edit row
     else => mix_quads<max_gentle>(block, edit rows.bytes, origins, in_use, chunks)
   }
 
-  for i, lane in schedule.lanes {
-    rows.clear_margins(rows.start(i, code.offset(lane.parity, lane.source)))
-  }
+  rows.clear_margins()
 }
 
 // How many of the first parities to mix a quad at a time. That covers a whole parity, so it doesn't

@@ -5,44 +5,55 @@ import ./code { Code, word_size }
 import ./quad { chunk_size }
 import ./schedule { Schedule }
 
-// A decoder keeps a workspace up to this size for its next block.
+// A decoder keeps a workspace of up to this many bytes for its next block.
 const max_kept = 64 << 10
 
 pub type Rows {
   pub bytes: List<u8> = [],
+  // The offset of each lane's row.
+  pub readonly starts: List<Size> = [],
+  // The length of a row.
   pub readonly words: Size = 0,
-  // The zeros on each side of a row, which other lanes read in place of words outside the frame.
+  // The bytes on each side of a row that other lanes read in place of words outside its frame.
   margin: Size = 0,
-  first: Size = 0,
-  stride: Size = 0,
 }
 
 pub fn Rows.new() -> Rows { Rows {} }
 
-// Makes room for a schedule's rows, and for `spill` bytes of scrap on either side of each.
-pub fn Rows.arrange(edit self, schedule: Schedule, frame_size: Size, spill: Size) {
+// Makes room for a schedule's rows, and for `spill` bytes of scrap on each side of them.
+pub fn Rows.arrange(edit self, code: Code, schedule: Schedule, frame_size: Size, spill: Size) {
   @words = frame_size.ceil_div(word_size)
   @margin = min(schedule.reach, @words) * word_size
   gap = max(@margin, spill).round_up(chunk_size)
+
+  // A lane's place moves on in every round, even before it starts and after it has finished.
   idle = (schedule.last_start * word_size).round_up(chunk_size)
-  @first = idle + gap
-  @stride = frame_size.round_up(chunk_size) + chunk_size + gap
-  size = @first + schedule.lanes.size * @stride + idle
-  if @bytes.size < size { @bytes = List.filled(size, 0) }
+
+  var at = idle + gap
+  @starts.clear()
+  for lane in schedule.lanes {
+    // A row keeps the place in a chunk that it has in its parity, so that quads are aligned.
+    @starts.push(at + code.offset(lane.parity, lane.source) % chunk_size)
+    at += frame_size.round_up(chunk_size) + chunk_size + gap
+  }
+
+  if @bytes.size < at + idle { @bytes = List.filled(at + idle, 0) }
 }
 
-pub fn Rows.release(edit self) {
-  if @bytes.size > max_kept { @bytes = [] }
+pub fn Rows.row(self, lane: Size) -> edit [u8] {
+  @bytes[@starts[lane]..@starts[lane] + @words * word_size]
 }
 
-// Where a row starts, given where it starts in its parity. It keeps its place within a chunk, so
-// that a quad's stores don't straddle cache lines.
-pub fn Rows.start(self, lane: Size, offset: Size) -> Size {
-  @first + lane * @stride + offset % chunk_size
+pub fn Rows.clear_margins(edit self) {
+  if @margin == 0 { return }
+  for start in @starts {
+    end = start + @words * word_size
+    @bytes[start - @margin..start].fill(0)
+    @bytes[end..end + @margin].fill(0)
+  }
 }
 
-pub fn Rows.clear_margins(edit self, start: Size) {
-  end = start + @words * word_size
-  @bytes[start - @margin..start].fill(0)
-  @bytes[end..end + @margin].fill(0)
+// One huge block shouldn't cost memory for the rest of the stream.
+pub fn Rows.free_if_large(edit self) {
+  if @bytes.size > max_kept { self = Rows.new() }
 }

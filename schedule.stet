@@ -20,6 +20,8 @@ pub type Schedule {
   // The most words by which a lane's parity slides another lost packet from the lane's own.
   pub readonly reach: Size,
   pub readonly last_start: Size,
+  // Whether the lost packets are neighbors, and so are the lanes' slopes.
+  pub readonly is_burst: Bool,
 }
   claim can_run(@lanes)
 
@@ -44,7 +46,12 @@ pub fn Schedule.new(pattern: Pattern) -> Schedule {
     reach = max(reach, lane.shift(lanes[lanes.size - 1]).abs())
   }
 
-  Schedule { lanes, reach, last_start: (starts.max() else 0) - first }
+  is_burst = every i in 1..lanes.size {
+    lanes[i].source == lanes[i - 1].source + 1
+      and slope_of(lanes[i].parity) == slope_of(lanes[i - 1].parity) - 1
+  }
+
+  Schedule { lanes, reach, last_start: (starts.max() else 0) - first, is_burst }
 }
 
 // In this lane's parity, its word w lies on the other lane's word w + shift.

@@ -15,6 +15,12 @@ test "the lanes take the slopes from highest to lowest" {
   expect schedule.last_start == 4 and schedule.reach == 14
 }
 
+test "a burst has no gap in its packets or in its slopes" {
+  expect Schedule.new(Pattern { lost: [4, 5, 6], parities: [0, 1, 2] }).is_burst
+  expect not Schedule.new(Pattern { lost: [4, 5, 7], parities: [0, 1, 2] }).is_burst
+  expect not Schedule.new(Pattern { lost: [4, 5, 6], parities: [1, 2, 3] }).is_burst
+}
+
 test "no word is needed before it has been recovered" (lost_bits: u16, parity_bits: u16) {
   size = min(lost_bits.count_ones(), parity_bits.count_ones())
   pattern = Pattern { lost: set_bits(lost_bits)[..size], parities: set_bits(parity_bits)[..size] }
