@@ -53,6 +53,8 @@ pub fn Block.shard(self, index: Int) -> read List<u8>? {
   try slot
 }
 
+internal inline fn Block.has(self, index: Size) -> Bool { @slots[index] is not none }
+
 // Returns a shard's bytes, or no bytes if it's missing.
 internal inline fn Block.bytes_of(self, index: Size) -> [u8] {
   if @slots[index] is some(bytes) { bytes[..] } else { [] }
@@ -73,6 +75,7 @@ internal fn Block.into_packets(take self) -> List<List<u8>> {
 
   var slots = take @slots, packets = List<List<u8>>()
   slots.truncate(@code.sources)
+  packets.reserve_exact(slots.size)
   for slot in take slots { packets.push(slot else panic("the block has been repaired")) }
   packets
 }

@@ -2,23 +2,24 @@
 
 import lru { Lru }
 import ./block { Block, Rejected }
-import ./code { Code, Count, word_size }
+import ./code { Code, word_size }
 import ./isolate { isolate_lost, parity_of }
+import ./loss { Loss }
 import ./mix { read_frame }
 import ./rows { Rows }
-import ./schedule { Lane, Pattern, Schedule }
+import ./schedule { Lane, Schedule }
 import ./unzip { unzip }
 
 // Keep one for a whole stream, so that it can reuse its schedules. It works with any code.
 pub type Decoder {
-  schedules: Lru<Pattern, Schedule>,
+  schedules: Lru<Loss, Schedule>,
   rows: Rows,
   // How many repairs had to work out their schedule.
   pub readonly schedules_built: Size = 0,
 }
   claim lru.is_well_formed(@schedules)
   claim every entry in @schedules.entries {
-    entry.key.is_ascending() and identical(entry.value, Schedule.new(entry.key))
+    entry.key.pattern().is_ascending() and identical(entry.value, Schedule.new(entry.key.pattern()))
   }
 
 // A packet or a parity, with its number in the block.
@@ -83,70 +84,44 @@ pub fn Decoder.repair(edit self, edit block: Block) fails Unrecoverable {
   }
 
   if block.needed() > 0 { fail :too_few(block.needed()) }
-  pattern = pattern_of(block)
-  if pattern.lost.is_empty() { return }
-
-  entry = @remember(pattern)
-  var packets = rebuild(block, @schedules.entries[entry].value, edit @rows) catch e {
+  loss = Loss.of(block) else return
+  entry = @remember(loss)
+  rebuild(edit block, @schedules.entries[entry].value, edit @rows) catch e {
     @rows.free_if_large()
     fail e
   }
 
   @rows.free_if_large()
-  for i, source in pattern.lost {
-    invariant every added in pattern.lost[..i] { block.shard(added) is not none }
-
-    block.add(source, packets[i].take()) catch _ { panic("a lost packet's place is empty") }
-  }
 }
 
-// Returns the index of the entry that has the pattern's schedule.
-fn Decoder.remember(edit self, pattern: Pattern) -> Size {
-  proved require pattern.is_ascending()
+// Returns the index of the entry that has the loss's schedule.
+fn Decoder.remember(edit self, loss: Loss) -> Size {
   tested claim result < @schedules.entries.size
-    and identical(@schedules.entries[result].value, Schedule.new(pattern))
+    and identical(@schedules.entries[result].value, Schedule.new(loss.pattern()))
 
-  if @schedules.find_index(pattern) is some(entry) { return entry }
+  if @schedules.find_index(loss) is some(entry) { return entry }
 
   @schedules_built += 1
-  _ = @schedules.put(pattern, Schedule.new(pattern), weight: 0)
-  @schedules.find_index(pattern) else panic("an entry that weighs nothing is always stored")
+  _ = @schedules.put(loss, Schedule.new(loss.pattern()), weight: 0)
+  @schedules.peek_index(loss) else panic("an entry that weighs nothing is always stored")
 }
 
-// If there are parities to spare, this picks the first, which have the gentlest slopes.
-fn pattern_of(block: Block) -> Pattern {
-  require block.needed() == 0
-  tested claim result.is_ascending()
-  tested claim every source in 0..block.code.sources {
-    block.shard(source) is not none or result.lost.has(source)
-  }
-
-  var lost = List<Count>(), parities = List<Count>()
-  for source in 0..block.code.sources {
-    if block.shard(source) is none { lost.push(source) }
-  }
-
-  for parity in 0..block.code.parities {
-    if parities.size == lost.size { break }
-    if block.shard(block.code.sources + parity) is not none { parities.push(parity) }
-  }
-
-  Pattern { lost, parities }
-}
-
-// Returns the lost packets, in order.
-fn rebuild(block: Block, schedule: Schedule, edit rows: Rows) -> List<List<u8>>
-    fails Unrecoverable {
+// Adds the lost packets to the block: all of them, or none.
+fn rebuild(edit block: Block, schedule: Schedule, edit rows: Rows) fails Unrecoverable {
   tested claim succeeds or fails :damaged
 
   frame_size = word_size + longest_packet(block, schedule.lanes)
   isolate_lost(block, schedule, frame_size, edit rows)
   unzip(edit rows, schedule)
 
-  List.filled_by(schedule.lanes.size, i => {
-    packet = read_frame(rows.row(i)[..frame_size]) else fail Unrecoverable.damaged
-    copy packet
-  })
+  for i in 0..schedule.lanes.size {
+    if read_frame(rows.row(i)[..frame_size]) is none { fail :damaged }
+  }
+
+  for i, lane in schedule.lanes {
+    packet = read_frame(rows.row(i)[..frame_size]) else panic("every frame has been checked")
+    block.add(lane.source, copy packet) catch _ { panic("a lost packet's place is empty") }
+  }
 }
 
 // Returns the length of the block's longest packet, which each parity's size gives away.

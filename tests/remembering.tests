@@ -18,6 +18,27 @@ test "a recurring loss reuses its schedule, whatever the packets' lengths and nu
   expect decoder.schedules_built == 1
 }
 
+// Patterns are kept in two forms, by whether their numbers are below 64.
+test "a loss is the same loss in a block of any size" {
+  var decoder = Decoder.new()
+  for (sources, parities, lost, parity, built) in [
+    (64, 64, 63, 63, 1),
+    (65, 64, 63, 63, 1),
+    (64, 65, 63, 63, 1),
+    (65, 64, 64, 63, 2),
+    (70, 70, 64, 63, 2),
+    (64, 65, 63, 64, 3),
+    (64, 65, 0, 0, 4),
+  ] {
+    code = Code.new(sources, parities)
+    packets = packets_of(List.filled(sources, 5))
+    arrived = List.filled_by(sources, i => if i == lost { sources + parity } else { i })
+    var block = block_of(code, shards_of(code, packets), arrived)
+    decoder.repair(edit block)
+    expect has_packets(block, packets) and decoder.schedules_built == built
+  }
+}
+
 test "other losses, or other parities, get their own schedule" {
   var decoder = Decoder.new()
   for arrived in [[1, 3, 4], [0, 3, 4], [1, 3, 5]] { repair(edit decoder, [10, 20, 30], arrived) }
