@@ -57,7 +57,7 @@ pub inline fn Quad.mix<n>(self, chunks: Chunks, emit: fn(Size, Size, Chunk)) {
     xor_slid(edit current[i], length, length, chunk_at(@packets[i], ends[i], 0), 1)
   }
 
-  for index in 0..chunks {
+  for at in 0..chunks * chunk_size by chunk_size {
     for parity in 0..n {
       var sum = [u64(0); chunk_words]
       for i in 0..quad_size {
@@ -65,13 +65,13 @@ pub inline fn Quad.mix<n>(self, chunks: Chunks, emit: fn(Size, Size, Chunk)) {
         xor_slid(edit sum, older[i], previous[i], current[i], words)
       }
 
-      emit(parity, index * chunk_size, sum)
+      emit(parity, at, sum)
     }
 
     older = previous
     previous = current
     for i in 0..quad_size {
-      current[i] = chunk_at(@packets[i], ends[i], (index + 1) * chunk_size - word_size)
+      current[i] = chunk_at(@packets[i], ends[i], at + chunk_size - word_size)
     }
   }
 }
@@ -93,7 +93,6 @@ inline fn keep_end(edit end: [u8; 2 * chunk_size], packet: [u8]) {
 // Returns the packet's bytes from `at` on, padded with zeros.
 inline fn chunk_at(packet: [u8], end: [u8; 2 * chunk_size], at: Int) -> Chunk {
   if at + chunk_size <= packet.size { return load(packet, at) }
-  hint.cold_path()
   load(end, min(at + chunk_size - packet.size, chunk_size))
 }
 
