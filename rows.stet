@@ -37,7 +37,10 @@ pub fn Rows.arrange(edit self, code: Code, schedule: Schedule, frame_size: Size,
     at += frame_size.round_up(chunk_size) + chunk_size + gap
   }
 
-  if @bytes.size < at + idle { @bytes = List.filled(at + idle, 0) }
+  if @bytes.size < at + idle {
+    @bytes = []  // Freeing the old bytes first lets the new ones take their place.
+    @bytes = List.filled(at + idle, 0)
+  }
 }
 
 pub fn Rows.row(self, lane: Size) -> edit [u8] {
