@@ -28,10 +28,17 @@ pub fn Code.encode(self, packets: [List<u8>]) -> List<List<u8>> fails WrongPacke
   }
 
   longest = packets.max_by(packet => packet.size) else panic("a code has at least one source")
-  gentle = if @sources >= quad_size { min(@parities, max_gentle) } else { 0 }
+  gentle = @count_gentle(longest.size)
   var parities = @build_gentle(packets, gentle, longest.size)
   for parity in gentle..@parities { parities.push(@build_parity(packets, parity, longest.size)) }
   parities
+}
+
+// How many of the first parities to build from quads. Packets that are shorter than a chunk have to
+// be padded first, which only pays if they go into several parities.
+fn Code.count_gentle(self, longest: Size) -> Count {
+  pays = @sources >= quad_size and (longest >= chunk_size or @parities > 2)
+  if pays { min(@parities, max_gentle) } else { 0 }
 }
 
 // Builds the first few parities together, four packets at a time.

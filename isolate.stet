@@ -48,9 +48,9 @@ pub fn isolate_lost(block: Block, schedule: Schedule, frame_size: Size, edit row
 }
 
 // How many of the first parities to mix a quad at a time. That covers a whole parity, so it doesn't
-// pay where a row is only a small part of one.
+// pay where a row is only a small part of one. Nor does it for packets shorter than a chunk.
 fn count_gentle(code: Code, lanes: [Lane], frame_size: Size) -> Count {
-  if code.sources < quad_size { return 0 }
+  if code.sources < quad_size or frame_size < word_size + chunk_size { return 0 }
 
   var count: Count = 0
   for lane in lanes {
