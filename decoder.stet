@@ -2,7 +2,7 @@
 
 import lru { Lru }
 import ./block { Block, Rejected }
-import ./code { Code, word_size }
+import ./code { Code, Count, word_size }
 import ./isolate { isolate_lost, parity_of }
 import ./loss { Loss }
 import ./mix { read_frame }
@@ -19,8 +19,9 @@ pub type Decoder {
 }
   claim lru.is_well_formed(@schedules)
   claim every entry in @schedules.entries {
-    entry.key.pattern().is_ascending() and identical(entry.value, Schedule.new(entry.key.pattern()))
+    entry.key.is_ascending() and identical(entry.value, Schedule.new(entry.key.pattern()))
   }
+  claim every entry in @schedules.entries { covers(entry.value, entry.key) }
 
 // A packet or a parity, with its number in the block.
 pub data Shard { index: Int, bytes: List<u8> }
@@ -50,7 +51,7 @@ pub fn Decoder.new(max_schedules: MaxSchedules = 256) -> Decoder {
 // shards one at a time, use a Block and `repair`.
 pub fn Decoder.decode(edit self, code: Code, take shards: List<Shard>) -> List<List<u8>>
     fails Rejected | Unrecoverable {
-  tested claim if succeeds {
+  claim if succeeds {
     result.size == code.sources and every shard in old shards {
       shard.index >= code.sources or (shard.index >= 0 and result[shard.index] == shard.bytes)
     }
@@ -70,23 +71,24 @@ pub fn Decoder.decode(edit self, code: Code, take shards: List<Shard>) -> List<L
 // Rebuilds a block's missing packets, so that block.shard(i) has each of them. After a failure the
 // block is as it was, so more shards can be added.
 pub fn Decoder.repair(edit self, edit block: Block) fails Unrecoverable {
-  tested claim block.keeps_all_of(old block)
-  tested claim if fails { identical(block, old block) }
-  tested claim if succeeds {
+  claim block.keeps_all_of(old block)
+  claim if fails { identical(block, old block) }
+  claim if succeeds {
     every source in 0..block.code.sources { block.shard(source) is not none }
   }
 
   spec lacking = old block.code.sources - (old block).shards_here()
-  tested claim if lacking > 0 {
-    fails :too_few(more) and more == lacking
-  } else {
-    never fails :too_few(_)
-  }
+  claim if lacking > 0 { fails :too_few(more) and more == lacking } else { never fails :too_few(_) }
 
   if block.needed() > 0 { fail :too_few(block.needed()) }
   loss = Loss.of(block) else return
   entry = @remember(loss)
-  rebuild(edit block, @schedules.entries[entry].value, edit @rows) catch e {
+  schedule = @schedules.entries[entry].value
+  prove every source in 0..block.code.sources {
+    block.shard(source) is not none or any lane in schedule.lanes { lane.source == source }
+  }
+
+  rebuild(edit block, schedule, edit @rows) catch e {
     @rows.free_if_large()
     fail e
   }
@@ -96,8 +98,10 @@ pub fn Decoder.repair(edit self, edit block: Block) fails Unrecoverable {
 
 // Returns the index of the entry that has the loss's schedule.
 fn Decoder.remember(edit self, loss: Loss) -> Size {
-  tested claim result < @schedules.entries.size
+  proved require loss.is_ascending()
+  claim result < @schedules.entries.size
     and identical(@schedules.entries[result].value, Schedule.new(loss.pattern()))
+  claim covers(@schedules.entries[result].value, loss)
 
   if @schedules.find_index(loss) is some(entry) { return entry }
 
@@ -108,7 +112,12 @@ fn Decoder.remember(edit self, loss: Loss) -> Size {
 
 // Adds the lost packets to the block: all of them, or none.
 fn rebuild(edit block: Block, schedule: Schedule, edit rows: Rows) fails Unrecoverable {
-  tested claim succeeds or fails :damaged
+  claim succeeds or fails :damaged
+  claim block.keeps_all_of(old block)
+  claim if fails { identical(block, old block) }
+  claim if succeeds {
+    every lane in schedule.lanes { block.shard(lane.source) is not none }
+  }
 
   frame_size = word_size + longest_packet(block, schedule.lanes)
   isolate_lost(block, schedule, frame_size, edit rows)
@@ -119,6 +128,8 @@ fn rebuild(edit block: Block, schedule: Schedule, edit rows: Rows) fails Unrecov
   }
 
   for i, lane in schedule.lanes {
+    invariant every added in schedule.lanes[..i] { block.shard(added.source) is not none }
+
     packet = read_frame(rows.row(i)[..frame_size]) else panic("every frame has been checked")
     block.add(lane.source, copy packet) catch _ { panic("a lost packet's place is empty") }
   }
@@ -139,4 +150,11 @@ fn longest_packet(block: Block, lanes: [Lane]) -> Size fails Unrecoverable {
 
 fn size_without_overhang(block: Block, lane: Lane) -> Int {
   parity_of(block, lane).size - block.code.overhang(lane.parity)
+}
+
+// Whether the schedule has a lane for every lost packet.
+spec fn covers(schedule: Schedule, loss: Loss) -> Bool {
+  every source: Count {
+    not loss.lacks(source) or any lane in schedule.lanes { lane.source == source }
+  }
 }

@@ -3,7 +3,7 @@
 import masks
 import ./block { Block }
 import ./code { Count }
-import ./schedule { Pattern }
+import ./schedule { Pattern, ascends }
 
 const mask_bits = 64
 
@@ -17,17 +17,27 @@ pub data Masks { lost: u64, parities: u64 }
 // have the gentlest slopes.
 pub fn Loss.of(block: Block) -> Loss? {
   require block.needed() == 0
+  claim if result is some(loss) { loss.is_ascending() }
+  claim every source in 0..block.code.sources {
+    block.shard(source) is not none or (result is some(loss) and loss.lacks(source))
+  }
 
   code = block.code
   if code.sources > mask_bits or code.parities > mask_bits { return Loss.of_large(block) }
 
   var lost = u64(0)
-  for source in reverse 0..code.sources { lost = (lost <<% 1) | u64(Int(not block.has(source))) }
+  for source in 0..code.sources {
+    invariant every done in 0..source { block.shard(done) is not none or has_bit(lost, done) }
+
+    proof set_bit_if(lost, source, not block.has(source))
+    lost |= if block.has(source) { 0 } else { u64(1) << source }
+  }
+
   if lost == 0 { return none }
 
   var arrived = u64(0)
-  for parity in reverse 0..code.parities {
-    arrived = (arrived <<% 1) | u64(Int(block.has(code.sources + parity)))
+  for parity in 0..code.parities {
+    arrived |= if block.has(code.sources + parity) { u64(1) << parity } else { 0 }
   }
 
   var spare = arrived
@@ -36,6 +46,12 @@ pub fn Loss.of(block: Block) -> Loss? {
 }
 
 fn Loss.of_large(block: Block) -> Loss? {
+  require block.needed() == 0
+  claim if result is some(loss) { loss.is_ascending() }
+  claim every source in 0..block.code.sources {
+    block.shard(source) is not none or (result is some(loss) and loss.lacks(source))
+  }
+
   pattern = pattern_of(block)
   if pattern.lost.is_empty() { return none }
   if mask_of(pattern.lost) is some(lost) and mask_of(pattern.parities) is some(parities) {
@@ -46,6 +62,9 @@ fn Loss.of_large(block: Block) -> Loss? {
 }
 
 pub fn Loss.pattern(self) -> Pattern {
+  claim if @is_ascending() { result.is_ascending() }
+  claim every source: Count { not @lacks(source) or result.lost.has(source) }
+
   match self {
     :low(bits) => Pattern { lost: numbers_in(bits.lost), parities: numbers_in(bits.parities) }
     :high(pattern) => pattern
@@ -54,8 +73,8 @@ pub fn Loss.pattern(self) -> Pattern {
 
 fn pattern_of(block: Block) -> Pattern {
   require block.needed() == 0
-  tested claim result.is_ascending()
-  tested claim every source in 0..block.code.sources {
+  claim result.is_ascending()
+  claim every source in 0..block.code.sources {
     block.shard(source) is not none or result.lost.has(source)
   }
 
@@ -73,9 +92,16 @@ fn pattern_of(block: Block) -> Pattern {
 }
 
 fn mask_of(numbers: [Count]) -> u64? {
+  claim if result is some(mask) {
+    every number in numbers { number < mask_bits and has_bit(mask, number) }
+  }
+
   var mask = u64(0)
-  for number in numbers {
+  for at, number in numbers {
+    invariant every done in numbers[..at] { done < mask_bits and has_bit(mask, done) }
+
     if number >= mask_bits { return none }
+    proof set_bit_if(mask, number, true)
     mask |= u64(1) << number
   }
 
@@ -83,12 +109,42 @@ fn mask_of(numbers: [Count]) -> u64? {
 }
 
 fn numbers_in(mask: u64) -> List<Count> {
+  claim ascends(result)
+  claim every bit in 0..mask_bits { not has_bit(mask, bit) or result.has(bit) }
+
   var numbers = List<Count>(), left = mask
+  spec var from = 0
   numbers.reserve(mask.count_ones())
   while left != 0 {
+    invariant 0 <= from <= mask_bits
+      and ascends(numbers)
+      and every number in numbers { number < from }
+    invariant every bit in 0..mask_bits {
+      has_bit(left, bit) == (bit >= from and has_bit(mask, bit))
+    }
+
+    invariant every bit in 0..from { not has_bit(mask, bit) or numbers.has(bit) }
+
+    spec from = masks.first_set_bit(left) + 1
     numbers.push(masks.first_set_bit(left))
     left = masks.clear_first_set_bit(left)
   }
 
   numbers
+}
+
+// The claims are written in terms of these definitions.
+
+pub spec fn Loss.is_ascending(self) -> Bool {
+  match self {
+    :low(_) => true
+    :high(pattern) => pattern.is_ascending()
+  }
+}
+
+pub spec fn Loss.lacks(self, source: Count) -> Bool {
+  match self {
+    :low(bits) => source < mask_bits and has_bit(bits.lost, source)
+    :high(pattern) => pattern.lost.has(source)
+  }
 }

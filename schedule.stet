@@ -27,7 +27,7 @@ pub type Schedule {
 
 pub fn Schedule.new(pattern: Pattern) -> Schedule {
   proved require pattern.is_ascending()
-  tested claim result.lanes.map(lane => lane.source) == pattern.lost
+  claim result.lanes.map(lane => lane.source) == pattern.lost
 
   parities = pattern.parities.sorted_by(parity => -slope_of(parity))
   starts = start_rounds(pattern.lost, parities.map(parity => slope_of(parity)))
@@ -77,7 +77,7 @@ fn start_rounds(lost: [Count], slopes: [Slope]) -> List<Int> {
 
 pub spec fn Pattern.is_ascending(self) -> Bool { ascends(@lost) and ascends(@parities) }
 
-spec fn ascends(numbers: [Count]) -> Bool {
+pub spec fn ascends(numbers: [Count]) -> Bool {
   every i in 0..numbers.size {
     every j in 0..i { numbers[j] < numbers[i] }
   }
