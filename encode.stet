@@ -2,7 +2,6 @@
 
 part of code
 
-import hint
 import ./mix { mix_frame }
 import ./quad { Chunks, Quad, chunk_size, max_gentle, quad_chunks, quad_size, xor_chunk }
 
@@ -74,7 +73,6 @@ fn Code.build_gentle(self, packets: [List<u8>], count: Count, longest: Size) -> 
 simd fn Code.mix_quads<n>(self, edit parities: [List<u8>], packets: [List<u8>], chunks: Chunks) {
   require n <= parities.size and quad_size <= @sources == packets.size
 
-  hint.no_inline()
   for next in 0..@sources by quad_size {
     // allow(slow-guard): Checking each parity once saves checking it for every chunk.
     xor_quad<n>(edit parities, Quad.new(@sources, next, source => packets[source]), chunks)

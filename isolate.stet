@@ -1,6 +1,5 @@
 // Takes the packets that arrived out of the parities. What's left is a mix of lost packets alone.
 
-import hint
 import ./block { Block }
 import ./code { Code, Count, word_size }
 import ./mix { mix_frame }
@@ -90,7 +89,6 @@ simd fn mix_quads<n>(
 ) {
   require quad_size <= block.code.sources
 
-  hint.no_inline()
   for next in 0..block.code.sources by quad_size {
     quad = Quad.new(block.code.sources, next, source => block.bytes_of(source))
 

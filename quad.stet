@@ -5,7 +5,6 @@
 // takes slopes that are known as the code is compiled, so it's only for the first few parities,
 // which are called gentle, and there's a loop for each number of them.
 
-import hint
 import ./code { Count, word_size }
 
 pub const quad_size = 4
@@ -85,7 +84,6 @@ inline fn keep_end(edit end: [u8; 2 * chunk_size], packet: [u8]) {
   if packet.size >= chunk_size {
     store(edit end, 0, load(packet, packet.size - chunk_size))
   } else if packet.size > 0 {
-    hint.cold_path()
     end[chunk_size - packet.size..chunk_size].copy_from(packet)
   }
 }

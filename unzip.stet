@@ -1,6 +1,5 @@
 // Carries out a schedule, a word at a time.
 
-import hint
 import ./code { word_size }
 import ./rows { Rows }
 import ./schedule { Lane, Schedule }
@@ -35,7 +34,6 @@ inline fn tap(rows: Rows, lanes: [Lane], reader: Size, writer: Size) -> Int {
 fn unzip_few<n>(edit rows: Rows, schedule: Schedule) {
   require schedule.lanes.size == n and rows.starts.size == n
 
-  hint.no_inline()
   var taps = [[0; n]; n], starts = [Size(0); n]
   for reader in 0..n {
     starts[reader] = schedule.lanes[reader].start
