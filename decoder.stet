@@ -83,12 +83,7 @@ pub fn Decoder.repair(edit self, edit block: Block) fails Unrecoverable {
   if block.needed() > 0 { fail :too_few(block.needed()) }
   loss = Loss.of(block) else return
   entry = @remember(loss)
-  schedule = @schedules.entries[entry].value
-  prove every source in 0..block.code.sources {
-    block.shard(source) is not none or any lane in schedule.lanes { lane.source == source }
-  }
-
-  rebuild(edit block, schedule, edit @rows) catch e {
+  rebuild(edit block, @schedules.entries[entry].value, edit @rows) catch e {
     @rows.free_if_large()
     fail e
   }

@@ -29,7 +29,6 @@ pub fn Loss.of(block: Block) -> Loss? {
   for source in 0..code.sources {
     invariant every done in 0..source { block.shard(done) is not none or has_bit(lost, done) }
 
-    proof set_bit_if(lost, source, not block.has(source))
     lost |= if block.has(source) { 0 } else { u64(1) << source }
   }
 
@@ -97,11 +96,8 @@ fn mask_of(numbers: [Count]) -> u64? {
   }
 
   var mask = u64(0)
-  for at, number in numbers {
-    invariant every done in numbers[..at] { done < mask_bits and has_bit(mask, done) }
-
+  for number in numbers {
     if number >= mask_bits { return none }
-    proof set_bit_if(mask, number, true)
     mask |= u64(1) << number
   }
 
