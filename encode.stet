@@ -3,7 +3,7 @@
 part of code
 
 import ./mix { mix_frame }
-import ./quad { Chunks, Quad, chunk_size, max_gentle, quad_chunks, quad_size, xor_chunk }
+import ./quad { Chunks, Quad, chunk_size, max_gentle, most_chunks, quad_size, xor_chunk }
 
 pub data WrongPacketCount { expected: Int, given: Int }
 
@@ -49,33 +49,35 @@ fn Code.build_gentle(self, packets: [List<u8>], count: Count, longest: Size) -> 
   if count == 0 { return parities }
 
   // A quad writes whole chunks, so the parities start out a little too long.
-  chunks = quad_chunks(count, word_size + longest)
+  chunks = most_chunks(count, longest)
   for parity in 0..count {
     last_quad = word_size * slope_of(parity).abs() * (@sources - quad_size)
     parities.push(List.filled(last_quad + chunks * chunk_size, 0))
   }
 
   match count {
-    1 => @mix_quads<1>(edit parities, packets, chunks)
-    2 => @mix_quads<2>(edit parities, packets, chunks)
-    3 => @mix_quads<3>(edit parities, packets, chunks)
-    4 => @mix_quads<4>(edit parities, packets, chunks)
-    5 => @mix_quads<5>(edit parities, packets, chunks)
-    6 => @mix_quads<6>(edit parities, packets, chunks)
-    7 => @mix_quads<7>(edit parities, packets, chunks)
-    else => @mix_quads<max_gentle>(edit parities, packets, chunks)
+    1 => @mix_quads<1>(edit parities, packets)
+    2 => @mix_quads<2>(edit parities, packets)
+    3 => @mix_quads<3>(edit parities, packets)
+    4 => @mix_quads<4>(edit parities, packets)
+    5 => @mix_quads<5>(edit parities, packets)
+    6 => @mix_quads<6>(edit parities, packets)
+    7 => @mix_quads<7>(edit parities, packets)
+    else => @mix_quads<max_gentle>(edit parities, packets)
   }
 
   for parity, edit bytes in parities { bytes.truncate(longest + @overhang(parity)) }
   parities
 }
 
-simd fn Code.mix_quads<n>(self, edit parities: [List<u8>], packets: [List<u8>], chunks: Chunks) {
+simd fn Code.mix_quads<n>(self, edit parities: [List<u8>], packets: [List<u8>]) {
   require n <= parities.size and quad_size <= @sources == packets.size
 
   for next in 0..@sources by quad_size {
+    quad = Quad.new(@sources, next, source => packets[source])
+
     // allow(slow-guard): Checking each parity once saves checking it for every chunk.
-    xor_quad<n>(edit parities, Quad.new(@sources, next, source => packets[source]), chunks)
+    xor_quad<n>(edit parities, quad, quad.chunks(n))
   }
 }
 

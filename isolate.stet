@@ -3,7 +3,7 @@
 import ./block { Block }
 import ./code { Code, Count, word_size }
 import ./mix { mix_frame }
-import ./quad { Chunks, Quad, chunk_size, max_gentle, quad_chunks, quad_size, xor_chunk }
+import ./quad { Chunks, Quad, chunk_size, max_gentle, quad_size, xor_chunk }
 import ./rows { Rows }
 import ./schedule { Lane, Schedule }
 
@@ -11,13 +11,12 @@ import ./schedule { Lane, Schedule }
 pub fn isolate_lost(block: Block, schedule: Schedule, frame_size: Size, edit rows: Rows) {
   code = block.code
   gentle = count_gentle(code, schedule.lanes, frame_size)
-  rows.arrange(
-    code,
-    schedule,
-    frame_size,
-    spill: if gentle > 0 { code.overhang(gentle - 1) + chunk_size } else { 0 },
-  )
 
+  // Quads cover a whole parity, so they write past both ends of its row.
+  spill = if gentle > 0 { code.overhang(gentle - 1) + chunk_size } else { 0 }
+  rows.arrange(code, schedule, frame_size, spill)
+
+  // An origin is where a gentle parity would start in the workspace, if a lane uses it.
   var origins = [Size(0); max_gentle], in_use = [false; max_gentle]
   for i, lane in schedule.lanes {
     offset = code.offset(lane.parity, lane.source)
@@ -30,17 +29,16 @@ pub fn isolate_lost(block: Block, schedule: Schedule, frame_size: Size, edit row
     }
   }
 
-  chunks = quad_chunks(gentle, frame_size)
   match gentle {
     0 => {}
-    1 => mix_quads<1>(block, edit rows.bytes, origins, in_use, chunks)
-    2 => mix_quads<2>(block, edit rows.bytes, origins, in_use, chunks)
-    3 => mix_quads<3>(block, edit rows.bytes, origins, in_use, chunks)
-    4 => mix_quads<4>(block, edit rows.bytes, origins, in_use, chunks)
-    5 => mix_quads<5>(block, edit rows.bytes, origins, in_use, chunks)
-    6 => mix_quads<6>(block, edit rows.bytes, origins, in_use, chunks)
-    7 => mix_quads<7>(block, edit rows.bytes, origins, in_use, chunks)
-    else => mix_quads<max_gentle>(block, edit rows.bytes, origins, in_use, chunks)
+    1 => mix_quads<1>(block, edit rows.bytes, origins, in_use)
+    2 => mix_quads<2>(block, edit rows.bytes, origins, in_use)
+    3 => mix_quads<3>(block, edit rows.bytes, origins, in_use)
+    4 => mix_quads<4>(block, edit rows.bytes, origins, in_use)
+    5 => mix_quads<5>(block, edit rows.bytes, origins, in_use)
+    6 => mix_quads<6>(block, edit rows.bytes, origins, in_use)
+    7 => mix_quads<7>(block, edit rows.bytes, origins, in_use)
+    else => mix_quads<max_gentle>(block, edit rows.bytes, origins, in_use)
   }
 
   rows.clear_margins()
@@ -85,7 +83,6 @@ simd fn mix_quads<n>(
   edit bytes: [u8],
   origins: [Size; max_gentle],
   in_use: [Bool; max_gentle],
-  chunks: Chunks,
 ) {
   require quad_size <= block.code.sources
 
@@ -93,7 +90,7 @@ simd fn mix_quads<n>(
     quad = Quad.new(block.code.sources, next, source => block.bytes_of(source))
 
     // allow(slow-guard): Checking each row once saves checking it for every chunk.
-    xor_quad<n>(edit bytes, origins, in_use, quad, chunks)
+    xor_quad<n>(edit bytes, origins, in_use, quad, quad.chunks(n))
   }
 }
 
@@ -108,6 +105,7 @@ inline fn xor_quad<n>(
     origins[parity] + quad.offset(parity) + chunks * chunk_size <= bytes.size
   }
 
+  // The last parity is always in use, since that's how n was chosen.
   quad.mix<n>(chunks, (parity, at, sum) => {
     if parity == n - 1 or in_use[parity] {
       xor_chunk(edit bytes, origins[parity] + quad.offset(parity) + at, sum)

@@ -40,9 +40,17 @@ pub inline fn Quad.offset(self, parity: Int) -> Size {
   word_size * steepness(parity) * if rises(parity) { @before } else { @after }
 }
 
-// How many chunks a quad covers in each of the first n parities.
-pub fn quad_chunks(n: Count, frame_size: Size) -> Chunks {
-  (frame_size + word_size * (n / 2) * (quad_size - 1)).ceil_div(chunk_size)
+// How many chunks the quad covers in each of the first n parities. It goes by its own packets, so
+// one long packet doesn't slow down the rest of its block.
+pub fn Quad.chunks(self, n: Count) -> Chunks {
+  var longest: Size = 0
+  for i in 0..quad_size { longest = max(longest, @packets[i].size) }
+  if longest == 0 { 0 } else { most_chunks(n, longest) }
+}
+
+// The most chunks that a quad can cover, if none of its packets is longer than this.
+pub fn most_chunks(n: Count, longest: Size) -> Chunks {
+  (word_size + longest + word_size * (n / 2) * (quad_size - 1)).ceil_div(chunk_size)
 }
 
 // Calls `emit` with each chunk that the quad adds to each of the first n parities. The arguments

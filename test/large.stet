@@ -10,11 +10,15 @@ fn random_packet(edit rng: random.Rng, size: Size) -> List<u8> {
   packet
 }
 
-// Loses as many packets as there are parities, spread evenly over the block.
-fn round_trip(sources: Size, parities: Size, longest: Size) {
+// Loses as many packets as there are parities, spread evenly over the block. The first packet is
+// the longest, and the rest are a few bytes short of `others`.
+fn round_trip(sources: Size, parities: Size, longest: Size, others: Size) {
   var rng = random.new(sources), decoder = Decoder.new()
   code = Code.new(sources, parities)
-  packets = List.filled_by(sources, i => random_packet(edit rng, longest - i % 5))
+  packets = List.filled_by(
+    sources,
+    i => random_packet(edit rng, if i == 0 { longest } else { others - i % 5 }),
+  )
   start = Clock.monotonic()
 
   var block = Block.new(code)
@@ -33,7 +37,8 @@ fn round_trip(sources: Size, parities: Size, longest: Size) {
 }
 
 fn main() {
-  round_trip(sources: 8, parities: 4, longest: 16 << 20)
-  round_trip(sources: 1_000_000, parities: 4, longest: 20)
-  round_trip(sources: 256, parities: 256, longest: 1316)
+  round_trip(sources: 8, parities: 4, longest: 16 << 20, others: 16 << 20)
+  round_trip(sources: 1_000_000, parities: 4, longest: 20, others: 20)
+  round_trip(sources: 256, parities: 256, longest: 1316, others: 1316)
+  round_trip(sources: 100_000, parities: 4, longest: 4 << 20, others: 20)
 }
