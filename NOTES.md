@@ -19,3 +19,4 @@
 - With parities to spare, the decoder uses those with the lowest indexes, and doesn't look at the others. If no packet is lost, it looks at none.
 - `repair` rebuilds lost packets, and not lost parities.
 - A full decoder forgets the loss pattern that it has gone longest without seeing.
+- A decoder's workspace keeps the bytes of the last packets that it rebuilt, until they're overwritten or the decoder is dropped. No call returns them.

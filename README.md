@@ -50,12 +50,23 @@ If both packets are lost, `a0` is exposed on the right. That uncovers `b0` on th
 A parity is `8 * (1 + |slope| * (k - 1))` bytes longer than the longest packet. So **the overhang is at most `8 * (1 + (m / 2) * (k - 1))` bytes**, where `m / 2` rounds down. It grows with both k and m, so leave room for it in your datagrams.
 
 ## Speed
-bench/main.stet measured these on one core of an AMD EPYC server, with packets of 1,316 bytes. It hasn't been timed on a phone.
+bench/stream.stet sends a million blocks of 10 + 4, 20 + 5 and 32 + 8 video packets across a link that loses one shard in ten, in bursts. These are its times for an average block, on one core of an Intel Xeon server. Receiving includes collecting the shards, reading every packet and freeing the block. **It hasn't been timed on a phone.**
+
+| Vectors | Encode | Receive |
+|-|-:|-:|
+| AVX-512 | 1.5 µs | 1.8 µs |
+| AVX2 | 2.2 µs | 2.0 µs |
+
+The whole benchmark runs in under 600 KB. Between blocks, a decoder holds its schedules and a workspace of at most 64 KiB.
+
+bench/main.stet times single calls. These are with AVX-512, and packets of 1,316 bytes.
 
 | k + m | Most overhang | Encode | Repair 1 loss | Repair m losses |
 |-|-:|-:|-:|-:|
-| 10 + 4 | 152 bytes | 1.0 µs | 0.4 µs | 1.4 µs |
-| 32 + 8 | 1,000 bytes | 5.9 µs | 0.9 µs | 8.7 µs |
+| 10 + 4 | 152 bytes | 0.8 µs | 0.5 µs | 1.7 µs |
+| 32 + 8 | 1,000 bytes | 3.4 µs | 1.1 µs | 7.4 µs |
+
+Most of the work is sliding packets into parities, or out of them again. quad.stet does that for four packets and the first eight parities at once. Further parities, and blocks of fewer than four packets or of very short ones, go a packet at a time through mix.stet, which is slower.
 
 ## What's proved
 These hold for every call that returns or fails.
@@ -63,10 +74,10 @@ These hold for every call that returns or fails.
 - A shard that arrived is never rewritten, by `add` or by `repair`, and `decode` returns each packet that arrived as it was. A failed `add` or `repair` leaves the block unchanged.
 - `repair` fails with `:too_few(n)` exactly when the block has n fewer different shards than k, and `needed` gives the same n. If `repair` succeeds, the block has a packet in every place.
 - For every loss pattern, the schedule's order never needs a word before that word has been recovered.
-- A remembered schedule is the same as one that's worked out afresh.
+- A remembered schedule is the same as one that's worked out afresh for its loss pattern, and has a lane for every packet that's missing. Choosing the pattern's parities is only tested.
 
 ## What's only tested
-- **That the rebuilt packets are the right ones,** and that intact shards are never called damaged. The tests try every set of shards of every code up to 6 + 6, generated blocks up to 16 + 12, and up to 12 losses from 40 packets. They compare the encoder and the decoder with plain versions. test/large.stet adds 16 MiB packets, a million packets, and 256 losses at once.
+- **That the rebuilt packets are the right ones,** and that intact shards are never called damaged. The tests try every set of shards of every code up to 6 + 6, generated blocks up to 80 + 14, and up to 12 losses from 40 packets. They compare the encoder and the decoder with plain versions, on damaged shards too. test/large.stet adds 16 MiB packets, a million packets, 256 losses at once, and one huge packet among tiny ones.
 - That `decode` passes on the same count of missing shards as `repair`.
 - That junk shards don't cause a panic. The indexes and sums that aren't proved safe are checked at run time.
-- That recurring patterns reuse their schedules.
+- That recurring patterns reuse their schedules, and that what one block leaves in the decoder's workspace doesn't affect the next.
