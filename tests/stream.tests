@@ -38,7 +38,7 @@ fn damage(edit rng: random.Rng, edit slots: [List<u8>?]) {
   }
 }
 
-fn expect_plain_repair(edit decoder: Decoder, code: Code, slots: [List<u8>?]) {
+pub fn expect_plain_repair(edit decoder: Decoder, code: Code, slots: [List<u8>?]) {
   var block = Block.new(code)
   for index, slot in slots {
     if slot is some(bytes) { block.add(index, bytes) }
