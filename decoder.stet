@@ -22,6 +22,8 @@ pub type Decoder {
     entry.key.is_ascending() and identical(entry.value, Schedule.new(entry.key.pattern()))
   }
   claim every entry in @schedules.entries { covers(entry.value, entry.key) }
+  // Between blocks, the workspace is at most 64 KiB, however the last repair ended.
+  claim @rows.bytes.size + 8 * @rows.starts.size <= 64 << 10
 
 // A packet or a parity, with its number in the block.
 pub data Shard { index: Int, bytes: List<u8> }

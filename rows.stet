@@ -58,5 +58,5 @@ pub fn Rows.clear_margins(edit self) {
 
 // One huge block shouldn't cost memory for the rest of the stream.
 pub fn Rows.free_if_large(edit self) {
-  if @bytes.size > max_kept { self = Rows.new() }
+  if @bytes.size + word_size * @starts.size > max_kept { self = Rows.new() }
 }
