@@ -1,6 +1,9 @@
 // The shards of one block that a receiver has so far. Only `add` changes them, and it only fills
 // gaps, so no other code can rewrite a packet that arrived.
 
+part proofs/block
+
+import ./ascending { ascends }
 import ./code { Code }
 
 pub type Block { pub readonly code: Code, slots: List<List<u8>?>, held: Size }
@@ -88,4 +91,35 @@ pub spec fn Block.shards_here(self) -> Int { @slots.count(slot => slot is not no
 pub spec fn Block.keeps_all_of(self, earlier: Block) -> Bool {
   @code == earlier.code
     and every index, slot in earlier.slots { slot is none or @slots[index] == slot }
+}
+
+// The indexes of the missing packets, in order.
+pub spec fn Block.lost(self) -> [Int] { @missing(@code.sources) }
+
+// The numbers of the parities that are here, in order. The first parity is number 0.
+pub spec fn Block.parities_here(self) -> [Int] { @arrived(@code.parities) }
+
+// Those of the first `count` packets that are missing.
+pub spec fn Block.missing(self, count: Int) -> [Int] {
+  require 0 <= count <= @code.sources
+  claim ascends(result) and result.size <= count
+  claim every source in result { 0 <= source < count and @shard(source) is none }
+  claim every source in 0..count { @shard(source) is not none or result.has(source) }
+
+  if count == 0 { return [] }
+  @missing(count - 1) + if @shard(count - 1) is none { [count - 1] } else { [] }
+}
+
+// Those of the first `count` parities that are here.
+pub spec fn Block.arrived(self, count: Int) -> [Int] {
+  require 0 <= count <= @code.parities
+  claim ascends(result)
+  claim every parity in result {
+    0 <= parity < count and @shard(@code.sources + parity) is not none
+  }
+
+  claim every parity in 0..count { @shard(@code.sources + parity) is none or result.has(parity) }
+
+  if count == 0 { return [] }
+  @arrived(count - 1) + if @shard(@code.sources + count - 1) is none { [] } else { [count - 1] }
 }

@@ -19,7 +19,7 @@ pub type Decoder {
 }
   claim lru.is_well_formed(@schedules)
   claim every entry in @schedules.entries {
-    entry.key.is_ascending() and identical(entry.value, Schedule.new(entry.key.pattern()))
+    entry.key.is_valid() and identical(entry.value, Schedule.new(entry.key.pattern()))
   }
   claim every entry in @schedules.entries { covers(entry.value, entry.key) }
   // Between blocks, the workspace is at most 64 KiB, however the last repair ended.
@@ -95,7 +95,7 @@ pub fn Decoder.repair(edit self, edit block: Block) fails Unrecoverable {
 
 // Returns the index of the entry that has the loss's schedule.
 fn Decoder.remember(edit self, loss: Loss) -> Size {
-  proved require loss.is_ascending()
+  proved require loss.is_valid()
   claim result < @schedules.entries.size
     and identical(@schedules.entries[result].value, Schedule.new(loss.pattern()))
   claim covers(@schedules.entries[result].value, loss)
@@ -149,9 +149,7 @@ fn size_without_overhang(block: Block, lane: Lane) -> Int {
   parity_of(block, lane).size - block.code.overhang(lane.parity)
 }
 
-// Whether the schedule has a lane for every lost packet.
+// Whether the schedule has a lane for each lost packet, and no others.
 spec fn covers(schedule: Schedule, loss: Loss) -> Bool {
-  every source: Count {
-    not loss.lacks(source) or any lane in schedule.lanes { lane.source == source }
-  }
+  schedule.lanes.map(lane => lane.source) == loss.lost()
 }

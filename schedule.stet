@@ -7,6 +7,7 @@
 //
 // A schedule doesn't depend on the packets' lengths, or on how many packets a block has.
 
+import ./ascending { ascends }
 import ./code { Count, Slope, slope_of }
 
 // Which packets were lost, and which parities stand in for them, both in ascending order.
@@ -76,12 +77,6 @@ fn start_rounds(lost: [Count], slopes: [Slope]) -> List<Int> {
 // The claims are written in terms of these definitions.
 
 pub spec fn Pattern.is_ascending(self) -> Bool { ascends(@lost) and ascends(@parities) }
-
-pub spec fn ascends(numbers: [Count]) -> Bool {
-  every i in 0..numbers.size {
-    every j in 0..i { numbers[j] < numbers[i] }
-  }
-}
 
 // The round in which the writer recovers the word that lies on the reader's first word.
 spec fn ready_in(reader: Lane, writer: Lane) -> Int {

@@ -1,0 +1,33 @@
+// Lemmas about the shards that a block has and lacks.
+
+part of block
+
+pub proof fn counts_its_shards(block: Block) {
+  claim block.shards_here() == block.code.sources - block.lost().size + block.parities_here().size
+  claim every count in 0..=block.code.parities {
+    block.arrived(count).is_prefix_of(block.parities_here())
+  }
+
+  sources = block.code.sources
+  prove every count in 0..=sources {
+    block.slots[..count].count(slot => slot is not none) == count - block.missing(count).size
+  }
+
+  prove every count in 0..=block.code.parities {
+    block.slots[..sources + count].count(slot => slot is not none)
+      == sources - block.lost().size + block.arrived(count).size
+  }
+
+  prove every count in 0..=block.code.parities {
+    block.arrived(count).is_prefix_of(block.parities_here())
+  } by {
+    arrivals_grow(block, count, block.code.parities)
+  }
+}
+
+proof fn arrivals_grow(block: Block, fewer: Int, more: Int) {
+  require 0 <= fewer <= more <= block.code.parities
+  claim block.arrived(fewer).is_prefix_of(block.arrived(more))
+
+  if fewer < more { arrivals_grow(block, fewer, more - 1) }
+}
