@@ -1,7 +1,7 @@
 // The receiver's side.
 
 import lru { Lru }
-import ./block { Block, Rejected }
+import ./block { Block, Rejected, counts_by_index }
 import ./code { Code, Count, word_size }
 import ./isolate { isolate_lost, parity_of }
 import ./loss { Loss }
@@ -59,15 +59,41 @@ pub fn Decoder.decode(edit self, code: Code, take shards: List<Shard>) -> List<L
     }
   }
 
+  claim fails Rejected == not are_acceptable(code, old shards)
+
+  spec lacking = code.sources - count_different(code, old shards)
+  claim if are_acceptable(code, old shards) {
+    if lacking > 0 { fails :too_few(more) and more == lacking } else { never fails :too_few(_) }
+  }
+
+  var block = collect(code, shards)
+  @repair(edit block)
+  block.into_packets()
+}
+
+fn collect(code: Code, take shards: List<Shard>) -> Block fails Rejected {
+  claim succeeds == are_acceptable(code, old shards)
+  claim if succeeds { result.code == code and has_just(result, old shards) }
+  claim if succeeds { result.shards_here() == count_different(code, old shards) }
+
+  spec given = shards
   var block = Block.new(code)
   for at, shard in take shards {
-    invariant every added in (old shards)[..at] { block.shard(added.index) == some(added.bytes) }
+    invariant block.code == code and has_just(block, given[..at])
 
     block.add(shard.index, shard.bytes)
   }
 
-  @repair(edit block)
-  block.into_packets()
+  proof {
+    counts_by_index(block)
+    count_same(
+      range_list(0, code.shards()),
+      index => block.shard(index) is not none,
+      index => has_index(given, index),
+    )
+  }
+
+  block
 }
 
 // Rebuilds a block's missing packets, so that block.shard(i) has each of them. After a failure the
@@ -147,6 +173,32 @@ fn longest_packet(block: Block, lanes: [Lane]) -> Size fails Unrecoverable {
 
 fn size_without_overhang(block: Block, lane: Lane) -> Int {
   parity_of(block, lane).size - block.code.overhang(lane.parity)
+}
+
+// The claims are written in terms of these definitions.
+
+// Every index is one of the code's, and any repeat is exact.
+pub spec fn are_acceptable(code: Code, shards: [Shard]) -> Bool {
+  every shard in shards {
+    0 <= shard.index < code.sources + code.parities
+      and every other in shards { other.index != shard.index or other.bytes == shard.bytes }
+  }
+}
+
+// A shard that arrives twice counts once.
+pub spec fn count_different(code: Code, shards: [Shard]) -> Int {
+  range_list(0, code.sources + code.parities).count(index => has_index(shards, index))
+}
+
+spec fn has_index(shards: [Shard], index: Int) -> Bool {
+  any shard in shards { shard.index == index }
+}
+
+spec fn has_just(block: Block, shards: [Shard]) -> Bool {
+  (every shard in shards { block.shard(shard.index) == some(shard.bytes) })
+    and every index in 0..block.code.shards() {
+      block.shard(index) is none or has_index(shards, index)
+    }
 }
 
 // Whether the schedule has a lane for each lost packet, and no others.
