@@ -5,6 +5,8 @@
 
 part encode
 
+import ./format { slide, slides_are_within_spread, slope, spread }
+
 pub const word_size = 8
 
 // This is the largest power of two at which every parity's overhang is still a Size.
@@ -49,6 +51,8 @@ pub fn Code.max_overhang(self) -> Size {
 // The bytes by which this parity is longer than its block's longest packet: one word for the
 // packets' lengths, and then the furthest that it slides a packet.
 internal fn Code.overhang(self, parity: Count) -> Size {
+  claim result == 8 + 8 * spread(@sources, parity)
+
   word_size * (1 + slope_of(parity).abs() * (@sources - 1))
 }
 
@@ -57,13 +61,16 @@ internal fn Code.overhang(self, parity: Count) -> Size {
 internal fn Code.offset(self, parity: Count, source: Count) -> Size {
   require source < @sources
   claim result + word_size <= @overhang(parity)
+  claim result == 8 * slide(@sources, parity, source)
 
-  slope = slope_of(parity)
-  word_size * slope * if slope >= 0 { source } else { source - (@sources - 1) }
+  step = slope_of(parity)
+  word_size * step * if step >= 0 { source } else { source - (@sources - 1) }
 }
 
 // The slopes are 0, 1, -1, 2, -2… Going both ways halves the overhang of 0, 1, 2, 3, 4…
 pub fn slope_of(parity: Count) -> Slope {
+  claim result == slope(parity)
+
   if parity % 2 == 1 { (parity + 1) / 2 } else { -(parity / 2) }
 }
 

@@ -2,6 +2,8 @@
 
 part of code
 
+import ./format { is_parity, longest_of, mixed }
+import ./words { word_of, zero_word }
 import ./mix { mix_frame }
 import ./quad { Chunks, Quad, chunk_size, max_gentle, most_chunks, quad_size, xor_chunk }
 
@@ -93,9 +95,20 @@ inline fn xor_quad<n>(edit parities: [List<u8>], quad: Quad, chunks: Chunks) {
 
 simd fn Code.build_parity(self, packets: [List<u8>], parity: Count, longest: Size) -> List<u8> {
   require packets.size == @sources
+  proved require longest == longest_of(packets)
   claim result.size == longest + @overhang(parity)
+  claim is_parity(packets, parity, result)
 
   var bytes = List.filled(longest + @overhang(parity), u8(0))
-  for source, packet in packets { mix_frame(edit bytes, packet, @offset(parity, source)) }
+  prove every word in 0..bytes.size { word_of(bytes, word) == 0 } by { zero_word(bytes, word) }
+
+  for source, packet in packets {
+    invariant every word in 0..(bytes.size + 7) / 8 {
+      word_of(bytes, word) == mixed(packets, parity, source, word)
+    }
+
+    mix_frame(edit bytes, packet, @offset(parity, source))
+  }
+
   bytes
 }

@@ -71,6 +71,8 @@ fn copy_stretch(block: Block, lane: Lane, offset: Size, edit row: [u8]) {
 }
 
 simd fn mix_one_by_one(block: Block, lane: Lane, offset: Size, edit row: [u8]) {
+  proved require offset % word_size == 0 and row.size % word_size == 0
+
   for source in 0..block.code.sources {
     if block.shard(source) is some(packet) {
       mix_frame(edit row, packet, block.code.offset(lane.parity, source) - offset)

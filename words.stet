@@ -1,0 +1,102 @@
+// Bytes as little-endian words, for claims.
+
+// Word number `word` of the bytes, as if there were zeros before and after them.
+pub spec fn word_of(bytes: [u8], word: Int) -> u64 {
+  opaque
+
+  claim if word < 0 or 8 * word >= bytes.size { result == 0 }
+
+  u64(byte_at(bytes, 8 * word))
+    | u64(byte_at(bytes, 8 * word + 1)) <<% 8
+    | u64(byte_at(bytes, 8 * word + 2)) <<% 16
+    | u64(byte_at(bytes, 8 * word + 3)) <<% 24
+    | u64(byte_at(bytes, 8 * word + 4)) <<% 32
+    | u64(byte_at(bytes, 8 * word + 5)) <<% 40
+    | u64(byte_at(bytes, 8 * word + 6)) <<% 48
+    | u64(byte_at(bytes, 8 * word + 7)) <<% 56
+}
+
+pub spec fn byte_at(bytes: [u8], at: Int) -> u8 {
+  if 0 <= at < bytes.size { bytes[at] } else { 0 }
+}
+
+pub proof fn word_has_bytes(bytes: [u8], word: Int) {
+  claim every i in 0..8 {
+    byte_of(word_of(bytes, word), i) == byte_at(bytes, 8 * word + i)
+  }
+
+  unfold word_of(bytes, word)
+}
+
+pub proof fn same_bytes(a: u64, b: u64) {
+  require every i in 0..8 { byte_of(a, i) == byte_of(b, i) }
+  claim a == b
+}
+
+pub proof fn xor_is_by_byte(a: u64, b: u64) {
+  claim every i in 0..8 { byte_of(a ^ b, i) == byte_of(a, i) ^ byte_of(b, i) }
+}
+
+pub proof fn same_word(a: [u8], in_a: Int, b: [u8], in_b: Int) {
+  require every i in 0..8 { byte_at(a, 8 * in_a + i) == byte_at(b, 8 * in_b + i) }
+  claim word_of(a, in_a) == word_of(b, in_b)
+
+  word_has_bytes(a, in_a)
+  word_has_bytes(b, in_b)
+  same_bytes(word_of(a, in_a), word_of(b, in_b))
+}
+
+pub proof fn zero_word(bytes: [u8], word: Int) {
+  require every i in 0..8 { byte_at(bytes, 8 * word + i) == 0 }
+  claim word_of(bytes, word) == 0
+
+  same_word(bytes, word, [], 0)
+}
+
+pub proof fn xored_word(sum: [u8], a: [u8], word: Int, b: [u8], in_b: Int) {
+  require every i in 0..8 {
+    byte_at(sum, 8 * word + i) == byte_at(a, 8 * word + i) ^ byte_at(b, 8 * in_b + i)
+  }
+
+  claim word_of(sum, word) == word_of(a, word) ^ word_of(b, in_b)
+
+  word_has_bytes(sum, word)
+  word_has_bytes(a, word)
+  word_has_bytes(b, in_b)
+  xor_is_by_byte(word_of(a, word), word_of(b, in_b))
+  same_bytes(word_of(sum, word), word_of(a, word) ^ word_of(b, in_b))
+}
+
+pub proof fn loads_word(bytes: [u8], word: Int) {
+  require 0 <= word and 8 * word + 8 <= bytes.size
+  claim bytes.load_le64(8 * word) == word_of(bytes, word)
+
+  word_has_bytes(bytes, word)
+  loaded_word_has_bytes(bytes, 8 * word)
+  same_bytes(bytes.load_le64(8 * word), word_of(bytes, word))
+}
+
+pub inline fn load_word(bytes: [u8], at: Int) -> u64 {
+  proved require at % 8 == 0 and 0 <= at <= bytes.size - 8
+  claim result == word_of(bytes, at / 8)
+
+  proof loads_word(bytes, at / 8)
+
+  bytes.load_le64(at)
+}
+
+pub inline fn store_word(edit bytes: [u8], at: Int, value: u64) {
+  proved require at % 8 == 0 and 0 <= at <= bytes.size - 8
+  claim every word in 0..bytes.size {
+    word_of(bytes, word) == if word == at / 8 { value } else { word_of(old bytes, word) }
+  }
+
+  bytes.store_le64(at, value)
+
+  proof loads_word(bytes, at / 8)
+  prove every word in 0..bytes.size {
+    if word != at / 8 { word_of(bytes, word) == word_of(old bytes, word) }
+  } by {
+    same_word(bytes, word, old bytes, word)
+  }
+}
