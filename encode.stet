@@ -2,10 +2,12 @@
 
 part of code
 
-import ./format { is_parity, longest_of, mixed }
+import ./format { is_parity, cut_to_size, has_mix, starts_empty, longest_of, mixed }
 import ./words { word_of, zero_word }
 import ./mix { mix_frame }
-import ./quad { Chunks, Quad, chunk_size, max_gentle, most_chunks, quad_size, xor_chunk }
+import ./quad {
+  Chunks, Quad, adds_chunk, adds_quad, chunk_size, max_gentle, most_chunks, quad_size, xor_chunk,
+}
 
 pub data WrongPacketCount { expected: Int, given: Int }
 
@@ -24,6 +26,10 @@ pub fn Code.encode(self, packets: [List<u8>]) -> List<List<u8>> fails WrongPacke
     }
   }
 
+  claim if succeeds {
+    every parity, bytes in result { is_parity(packets, parity, bytes) }
+  }
+
   if packets.size != @sources {
     fail WrongPacketCount { expected: @sources, given: packets.size }
   }
@@ -31,7 +37,14 @@ pub fn Code.encode(self, packets: [List<u8>]) -> List<List<u8>> fails WrongPacke
   longest = packets.max_by(packet => packet.size) else panic("a code has at least one source")
   gentle = @count_gentle(longest.size)
   var parities = @build_gentle(packets, gentle, longest.size)
-  for parity in gentle..@parities { parities.push(@build_parity(packets, parity, longest.size)) }
+  for parity in gentle..@parities {
+    invariant parities.size == parity
+    invariant every built, bytes in parities { is_parity(packets, built, bytes) }
+    invariant every bytes in parities { bytes.size <= longest.size + @max_overhang() }
+
+    parities.push(@build_parity(packets, parity, longest.size))
+  }
+
   parities
 }
 
@@ -45,6 +58,12 @@ fn Code.count_gentle(self, longest: Size) -> Count {
 // Builds the first few parities together, four packets at a time.
 fn Code.build_gentle(self, packets: [List<u8>], count: Count, longest: Size) -> List<List<u8>> {
   require packets.size == @sources
+  proved require longest == longest_of(packets) and count <= max_gentle
+  proved require count == 0 or @sources >= quad_size
+  claim result.size == count
+  claim every parity, bytes in result {
+    is_parity(packets, parity, bytes) and bytes.size == longest + @overhang(parity)
+  }
 
   var parities = List<List<u8>>()
   parities.reserve_exact(@parities)
@@ -53,6 +72,11 @@ fn Code.build_gentle(self, packets: [List<u8>], count: Count, longest: Size) -> 
   // A quad writes whole chunks, so the parities start out a little too long.
   chunks = most_chunks(count, longest)
   for parity in 0..count {
+    invariant parities.size == parity
+    invariant every p, bytes in parities {
+      bytes.size == @room_for(p, chunks) and bytes.all(byte => byte == 0)
+    }
+
     last_quad = word_size * slope_of(parity).abs() * (@sources - quad_size)
     parities.push(List.filled(last_quad + chunks * chunk_size, 0))
   }
@@ -68,18 +92,59 @@ fn Code.build_gentle(self, packets: [List<u8>], count: Count, longest: Size) -> 
     else => @mix_quads<max_gentle>(edit parities, packets)
   }
 
-  for parity, edit bytes in parities { bytes.truncate(longest + @overhang(parity)) }
+  spec whole = parities
+  for parity, edit bytes in parities {
+    invariant every p in 0..parity {
+      is_parity(packets, p, parities[p]) and parities[p].size == longest + @overhang(p)
+    }
+
+    invariant every p in parity..count { parities[p] == whole[p] }
+
+    prove longest + @overhang(parity) <= @room_for(parity, chunks) by { cases parity }
+    proof cut_to_size(packets, parity, bytes, longest + @overhang(parity))
+
+    bytes.truncate(longest + @overhang(parity))
+  }
+
   parities
 }
 
 simd fn Code.mix_quads<n>(self, edit parities: [List<u8>], packets: [List<u8>]) {
   require n <= parities.size and quad_size <= @sources == packets.size
+  proved require n <= max_gentle
+  proved require every parity in 0..n { parities[parity].all(byte => byte == 0) }
+  claim every parity in 0..n {
+    parities[parity].size == (old parities)[parity].size
+      and has_mix(parities[parity], packets, parity, @sources)
+  }
 
-  for next in 0..@sources by quad_size {
+  prove every parity in 0..n { has_mix(parities[parity], packets, parity, 0) } by {
+    starts_empty(parities[parity], packets, parity)
+  }
+
+  var next = 0
+  while next < @sources {
+    invariant next >= 0 and every parity in 0..n {
+      parities[parity].size == (old parities)[parity].size
+        and has_mix(parities[parity], packets, parity, min(next, @sources))
+    }
+
     quad = Quad.new(@sources, next, source => packets[source])
+    chunks = quad.chunks(n)
+    spec before = parities
+    prove quad.is_of(packets, next)
 
     // allow(slow-guard): Checking each parity once saves checking it for every chunk.
-    xor_quad<n>(edit parities, quad, quad.chunks(n))
+    xor_quad<n>(edit parities, quad, chunks)
+
+    prove every parity in 0..n {
+      parities[parity].size == before[parity].size
+        and has_mix(parities[parity], packets, parity, min(next + quad_size, @sources))
+    } by {
+      adds_quad(quad, packets, next, n, chunks, parity, parities[parity], before[parity])
+    }
+
+    next += quad_size
   }
 }
 
@@ -88,8 +153,18 @@ inline fn xor_quad<n>(edit parities: [List<u8>], quad: Quad, chunks: Chunks) {
     quad.offset(parity) + chunks * chunk_size <= parities[parity].size
   }
 
+  proved require n <= max_gentle and n <= parities.size
+  claim every p in 0..n { quad.is_added(parities[p], (old parities)[p], p, chunks * 8) }
+
   quad.mix<n>(chunks, (parity, at, sum) => {
+    invariant every p in 0..n {
+      quad.is_added(parities[p], (old parities)[p], p, at / 8 + if p < parity { 8 } else { 0 })
+    }
+
+    spec before = parities[parity]
     xor_chunk(edit parities[parity], quad.offset(parity) + at, sum)
+    prove every j in 0..8 { sum[j] == quad.word(parity, quad_size, at / 8 + j) }
+    proof adds_chunk(quad, parities[parity], before, (old parities)[parity], parity, at, sum)
   })
 }
 
@@ -100,7 +175,7 @@ simd fn Code.build_parity(self, packets: [List<u8>], parity: Count, longest: Siz
   claim is_parity(packets, parity, result)
 
   var bytes = List.filled(longest + @overhang(parity), u8(0))
-  prove every word in 0..bytes.size { word_of(bytes, word) == 0 } by { zero_word(bytes, word) }
+  proof starts_empty(bytes, packets, parity)
 
   for source, packet in packets {
     invariant every word in 0..(bytes.size + 7) / 8 {
@@ -111,4 +186,9 @@ simd fn Code.build_parity(self, packets: [List<u8>], parity: Count, longest: Siz
   }
 
   bytes
+}
+
+// The size of a parity while quads are mixed into it.
+spec fn Code.room_for(self, parity: Int, chunks: Int) -> Int {
+  8 * ((parity + 1) / 2) * (@sources - quad_size) + chunks * chunk_size
 }

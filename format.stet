@@ -1,7 +1,9 @@
 // The format that README.md describes, for claims. None of this is compiled, and it calls none of
 // the package's code.
 
-import ./words { word_of }
+part proofs/format
+
+import ./words { byte_at, same_bytes, word_has_bytes, word_of, xor_is_by_byte, zero_word }
 
 // A packet's frame is its length and then its bytes, with zeros before and after.
 pub spec fn frame_word(packet: [u8], word: Int) -> u64 {
@@ -47,15 +49,13 @@ pub spec fn longest_of(packets: [[u8]]) -> Int {
 // Whether the bytes are this parity of these packets.
 pub spec fn is_parity(packets: [[u8]], parity: Int, bytes: [u8]) -> Bool {
   bytes.size == 8 + longest_of(packets) + 8 * spread(packets.size, parity)
-    and every word in 0..(bytes.size + 7) / 8 {
-      word_of(bytes, word) == mixed(packets, parity, packets.size, word)
-    }
+    and has_mix(bytes, packets, parity, packets.size)
 }
 
-pub proof fn slides_are_within_spread(sources: Int, parity: Int, source: Int) {
-  require 0 <= source < sources
-  claim 0 <= slide(sources, parity, source) <= spread(sources, parity)
+pub spec fn has_mix(bytes: [u8], packets: [[u8]], parity: Int, count: Int) -> Bool {
+  require 0 <= count <= packets.size
 
-  unfold slide(sources, parity, source)
-  unfold spread(sources, parity)
+  every word in 0..(bytes.size + 7) / 8 {
+    word_of(bytes, word) == mixed(packets, parity, count, word)
+  }
 }

@@ -5,7 +5,11 @@
 // takes slopes that are known as the code is compiled, so it's only for the first few parities,
 // which are called gentle, and there's a loop for each number of them.
 
+part proofs/quad
+
 import ./code { Count, word_size }
+import ./format { frame_word, has_mix, mixed, slide, slope }
+import ./words { byte_at, loads_copy, loads_word, store_word, word_of, word_has_bytes }
 
 pub const quad_size = 4
 pub const max_gentle = 8
@@ -43,6 +47,9 @@ pub inline fn Quad.offset(self, parity: Int) -> Size {
 // How many chunks the quad covers in each of the first n parities. It goes by its own packets, so
 // one long packet doesn't slow down the rest of its block.
 pub fn Quad.chunks(self, n: Count) -> Chunks {
+  claim @fits_in(result, n)
+  claim result == 0 or any packet in @packets { result == most_chunks(n, packet.size) }
+
   var longest: Size = 0
   for i in 0..quad_size { longest = max(longest, @packets[i].size) }
   if longest == 0 { 0 } else { most_chunks(n, longest) }
@@ -55,19 +62,39 @@ pub fn most_chunks(n: Count, longest: Size) -> Chunks {
 
 // Calls `emit` with each chunk that the quad adds to each of the first n parities. The arguments
 // are the parity, the chunk's offset from the quad's start, and the chunk.
-pub inline fn Quad.mix<n>(self, chunks: Chunks, emit: fn(Size, Size, Chunk)) {
+pub inline fn Quad.mix<n>(self, chunks: Chunks, emit: fn(Int, Int, Chunk)) {
+  proved require n <= max_gentle
+
   var ends = [[u8(0); 2 * chunk_size]; quad_size]
   var older = [[u64(0); chunk_words]; quad_size], previous = older, current = older
   for i in 0..quad_size {
+    invariant every j in 0..i {
+      has_end(ends[j], @packets[j]) and is_chunk(current[j], @packets[j], 0)
+    }
+
+    invariant every j in i..quad_size {
+      ends[j].all(byte => byte == 0) and current[j].all(word => word == 0)
+    }
+
     keep_end(edit ends[i], @packets[i])
     length = [u64(@packets[i].size); chunk_words]
     xor_slid(edit current[i], length, length, chunk_at(@packets[i], ends[i], 0), 1)
   }
 
-  for at in 0..chunks * chunk_size by chunk_size {
+  var at = 0
+  while at < chunks * chunk_size {
+    invariant 0 <= at <= chunks * chunk_size and at % chunk_size == 0
+    invariant every i in 0..quad_size {
+      is_chunk(older[i], @packets[i], at / 8 - 16)
+        and is_chunk(previous[i], @packets[i], at / 8 - 8)
+        and is_chunk(current[i], @packets[i], at / 8)
+    }
+
     for parity in 0..n {
       var sum = [u64(0); chunk_words]
       for i in 0..quad_size {
+        invariant every j in 0..chunk_words { sum[j] == @word(parity, i, at / 8 + j) }
+
         words = steepness(parity) * if rises(parity) { i } else { quad_size - 1 - i }
         xor_slid(edit sum, older[i], previous[i], current[i], words)
       }
@@ -78,8 +105,12 @@ pub inline fn Quad.mix<n>(self, chunks: Chunks, emit: fn(Size, Size, Chunk)) {
     older = previous
     previous = current
     for i in 0..quad_size {
+      invariant every j in 0..i { is_chunk(current[j], @packets[j], at / 8 + 8) }
+
       current[i] = chunk_at(@packets[i], ends[i], at + chunk_size - word_size)
     }
+
+    at += chunk_size
   }
 }
 
@@ -89,8 +120,22 @@ inline fn rises(parity: Int) -> Bool { parity % 2 == 1 }
 // Puts the packet's last bytes just before a chunk of zeros. This is done long before they're
 // loaded again, since a load that straddles a recent store has to wait for it.
 inline fn keep_end(edit end: [u8; 2 * chunk_size], packet: [u8]) {
+  proved require end.all(byte => byte == 0)
+  claim has_end(end, packet)
+
   if packet.size >= chunk_size {
     store(edit end, 0, load(packet, packet.size - chunk_size))
+    prove every at in 0..2 * chunk_size {
+      end[at] == byte_at(packet, packet.size - chunk_size + at)
+    } by {
+      word_has_bytes(end, at / 8)
+      word_has_bytes(old end, at / 8)
+      if at < chunk_size {
+        loaded_word_has_bytes(packet, packet.size - chunk_size + at / 8 * 8)
+      }
+
+      prove byte_of(word_of(end, at / 8), at % 8) == end[at]
+    }
   } else if packet.size > 0 {
     end[chunk_size - packet.size..chunk_size].copy_from(packet)
   }
@@ -98,12 +143,36 @@ inline fn keep_end(edit end: [u8; 2 * chunk_size], packet: [u8]) {
 
 // Returns the packet's bytes from `at` on, padded with zeros.
 inline fn chunk_at(packet: [u8], end: [u8; 2 * chunk_size], at: Int) -> Chunk {
-  if at + chunk_size <= packet.size { return load(packet, at) }
-  load(end, min(at + chunk_size - packet.size, chunk_size))
+  proved require has_end(end, packet) and at >= 0 and at % word_size == 0
+  claim every i in 0..chunk_words { result[i] == word_of(packet, at / 8 + i) }
+
+  if at + chunk_size <= packet.size {
+    prove every i in 0..chunk_words {
+      packet.load_le64(at + 8 * i) == word_of(packet, at / 8 + i)
+    } by {
+      loads_word(packet, at / 8 + i)
+    }
+
+    return load(packet, at)
+  }
+
+  in_end = min(at + chunk_size - packet.size, chunk_size)
+  prove every i in 0..chunk_words {
+    end.load_le64(in_end + 8 * i) == word_of(packet, at / 8 + i)
+  } by {
+    loads_copy(end, in_end + 8 * i, packet, at / 8 + i)
+  }
+
+  load(end, in_end)
 }
 
 // XORs in the chunk that starts this many words before `current` does.
 inline fn xor_slid(edit sum: Chunk, older: Chunk, previous: Chunk, current: Chunk, words: Int) {
+  proved require 0 <= words <= 2 * chunk_words
+  claim every i in 0..chunk_words {
+    sum[i] == (old sum)[i] ^ (older + previous + current)[2 * chunk_words + i - words]
+  }
+
   for i in 0..chunk_words {
     from = i - words
     sum[i] ^= if from >= 0 {
@@ -117,17 +186,100 @@ inline fn xor_slid(edit sum: Chunk, older: Chunk, previous: Chunk, current: Chun
 }
 
 pub inline fn xor_chunk(edit bytes: [u8], at: Int, chunk: Chunk) {
+  claim if at % word_size == 0 {
+    every word in 0..bytes.size {
+      word_of(bytes, word) == word_of(old bytes, word) ^ (chunk.get(word - at / 8) else 0)
+    }
+  }
+
   var sum = load(bytes, at)
+  prove every i in 0..chunk_words {
+    if at % word_size == 0 { sum[i] == word_of(bytes, at / 8 + i) }
+  } by {
+    loads_word(bytes, at / 8 + i)
+  }
+
   for i in 0..chunk_words { sum[i] ^= chunk[i] }
   store(edit bytes, at, sum)
 }
 
 inline fn load(bytes: [u8], at: Int) -> Chunk {
+  claim 0 <= at <= bytes.size - chunk_size
+  claim every i in 0..chunk_words { result[i] == bytes.load_le64(at + 8 * i) }
+
   var chunk = [u64(0); chunk_words]
   for i in 0..chunk_words { chunk[i] = bytes.load_le64(at + i * word_size) }
   chunk
 }
 
 inline fn store(edit bytes: [u8], at: Int, chunk: Chunk) {
-  for i in 0..chunk_words { bytes.store_le64(at + i * word_size, chunk[i]) }
+  claim if at % word_size == 0 {
+    every word in 0..bytes.size {
+      word_of(bytes, word) == (chunk.get(word - at / 8) else word_of(old bytes, word))
+    }
+  }
+
+  for i in 0..chunk_words {
+    invariant if at % word_size == 0 {
+      every word in 0..bytes.size {
+        word_of(bytes, word)
+          == if 0 <= word - at / 8 < i { chunk[word - at / 8] } else { word_of(old bytes, word) }
+      }
+    }
+
+    store_word(edit bytes, at + i * word_size, chunk[i])
+  }
+}
+
+// The claims are written in terms of these definitions.
+
+// Whether it has the packets from `next` on, as Quad.new describes.
+pub spec fn Quad.is_of(self, packets: [[u8]], next: Int) -> Bool {
+  0 <= next < packets.size
+    and @before == min(next, packets.size - quad_size)
+    and @before + quad_size + @after == packets.size
+    and every i in 0..quad_size {
+      if @before + i >= next { @packets[i] == packets[@before + i] } else { @packets[i].is_empty() }
+    }
+}
+
+// Whether this many chunks cover all that it adds to any of the first n parities.
+pub spec fn Quad.fits_in(self, chunks: Int, n: Int) -> Bool {
+  every packet in @packets {
+    packet.is_empty() or 8 + packet.size + 8 * (n / 2) * (quad_size - 1) <= chunks * chunk_size
+  }
+}
+
+// One word of what the quad's first `count` packets add to a parity, counting from the quad's
+// start.
+pub spec fn Quad.word(self, parity: Int, count: Int, word: Int) -> u64 {
+  require 0 <= count <= quad_size
+
+  if count == 0 { return 0 }
+  @word(parity, count - 1, word) ^ frame_word(@packets[count - 1], word - lag(parity, count - 1))
+}
+
+// Whether the first `words` words of the quad have been XORed into a parity.
+pub spec fn Quad.is_added(self, bytes: [u8], was: [u8], parity: Int, words: Int) -> Bool {
+  opaque
+
+  first = @offset(parity) / 8
+  bytes.size == was.size and every word in 0..bytes.size {
+    word_of(bytes, word)
+      == word_of(was, word)
+        ^ if 0 <= word - first < words { @word(parity, quad_size, word - first) } else { 0 }
+  }
+}
+
+// How many words after the quad's start its packet starts.
+spec fn lag(parity: Int, packet: Int) -> Int {
+  (parity + 1) / 2 * if parity % 2 == 1 { packet } else { quad_size - 1 - packet }
+}
+
+spec fn is_chunk(chunk: Chunk, packet: [u8], first_word: Int) -> Bool {
+  every i in 0..chunk_words { chunk[i] == frame_word(packet, first_word + i) }
+}
+
+spec fn has_end(end: [u8; 2 * chunk_size], packet: [u8]) -> Bool {
+  every at in 0..2 * chunk_size { end[at] == byte_at(packet, packet.size - chunk_size + at) }
 }

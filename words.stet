@@ -86,17 +86,31 @@ pub inline fn load_word(bytes: [u8], at: Int) -> u64 {
 }
 
 pub inline fn store_word(edit bytes: [u8], at: Int, value: u64) {
-  proved require at % 8 == 0 and 0 <= at <= bytes.size - 8
-  claim every word in 0..bytes.size {
-    word_of(bytes, word) == if word == at / 8 { value } else { word_of(old bytes, word) }
+  claim if at % 8 == 0 {
+    every word in 0..bytes.size {
+      word_of(bytes, word) == if word == at / 8 { value } else { word_of(old bytes, word) }
+    }
   }
 
   bytes.store_le64(at, value)
 
-  proof loads_word(bytes, at / 8)
-  prove every word in 0..bytes.size {
-    if word != at / 8 { word_of(bytes, word) == word_of(old bytes, word) }
-  } by {
-    same_word(bytes, word, old bytes, word)
+  proof if at % 8 == 0 {
+    loads_word(bytes, at / 8)
+    prove every word in 0..bytes.size {
+      if word != at / 8 { word_of(bytes, word) == word_of(old bytes, word) }
+    } by {
+      same_word(bytes, word, old bytes, word)
+    }
   }
+}
+
+// A load from any offset, of bytes that are a copy of another list's word.
+pub proof fn loads_copy(bytes: [u8], at: Int, other: [u8], word: Int) {
+  require 0 <= at <= bytes.size - 8
+  require every i in 0..8 { bytes[at + i] == byte_at(other, 8 * word + i) }
+  claim bytes.load_le64(at) == word_of(other, word)
+
+  word_has_bytes(other, word)
+  loaded_word_has_bytes(bytes, at)
+  same_bytes(bytes.load_le64(at), word_of(other, word))
 }
