@@ -7,6 +7,9 @@
 //
 // A schedule doesn't depend on the packets' lengths, or on how many packets a block has.
 
+part proofs/schedule
+
+import ./format { slope }
 import ./ascending { ascends }
 import ./code { Count, Slope, slope_of }
 
@@ -24,11 +27,15 @@ pub type Schedule {
   // Whether the lost packets are neighbors, and so are the lanes' slopes.
   pub readonly is_burst: Bool,
 }
-  claim can_run(@lanes)
+  claim can_run(@lanes) and is_chain(@lanes)
+  claim is_within_reach(@lanes, @reach)
+  claim every lane in @lanes { lane.start <= @last_start }
+  claim if @is_burst { uses_last_round(@lanes) }
 
 pub fn Schedule.new(pattern: Pattern) -> Schedule {
   proved require pattern.is_ascending()
   claim result.lanes.map(lane => lane.source) == pattern.lost
+  claim every lane in result.lanes { pattern.parities.has(lane.parity) }
 
   parities = pattern.parities.sorted_by(parity => -slope_of(parity))
   starts = start_rounds(pattern.lost, parities.map(parity => slope_of(parity)))
@@ -39,10 +46,19 @@ pub fn Schedule.new(pattern: Pattern) -> Schedule {
     start: starts[i] - first,
   })
 
+  prove every i in 1..lanes.size { follows(lanes[i - 1], lanes[i]) } by {
+    unfold shift_of(lanes[i], lanes[i - 1])
+  }
+
   prove can_run(lanes) by { a_chain_can_run(lanes) }
 
   var reach: Size = 0
-  for lane in lanes {
+  for at, lane in lanes {
+    invariant every done in lanes[..at] {
+      -reach <= shift_of(done, lanes[0]) <= reach
+        and -reach <= shift_of(done, lanes[lanes.size - 1]) <= reach
+    }
+
     reach = max(reach, lane.shift(lanes[0]).abs())
     reach = max(reach, lane.shift(lanes[lanes.size - 1]).abs())
   }
@@ -52,11 +68,20 @@ pub fn Schedule.new(pattern: Pattern) -> Schedule {
       and slope_of(lanes[i].parity) == slope_of(lanes[i - 1].parity) - 1
   }
 
+  proof {
+    ends_are_furthest(lanes, reach)
+    if is_burst { a_burst_uses_last_round(lanes) }
+  }
+
   Schedule { lanes, reach, last_start: (starts.max() else 0) - first, is_burst }
 }
 
 // In this lane's parity, its word w lies on the other lane's word w + shift.
-pub fn Lane.shift(self, other: Lane) -> Int { slope_of(@parity) * (@source - other.source) }
+pub fn Lane.shift(self, other: Lane) -> Int {
+  claim result == shift_of(self, other)
+
+  slope_of(@parity) * (@source - other.source)
+}
 
 // Each lane starts so that it needs the very word that the lane before has just recovered. The
 // rounds are counted from the first lane's start, so some may be negative.
@@ -78,13 +103,20 @@ fn start_rounds(lost: [Count], slopes: [Slope]) -> List<Int> {
 
 pub spec fn Pattern.is_ascending(self) -> Bool { ascends(@lost) and ascends(@parities) }
 
-// The round in which the writer recovers the word that lies on the reader's first word.
-spec fn ready_in(reader: Lane, writer: Lane) -> Int {
-  writer.start + slope_of(reader.parity) * (reader.source - writer.source)
+// In the reader's parity, its word w lies on the writer's word w + shift.
+pub spec fn shift_of(reader: Lane, writer: Lane) -> Int {
+  opaque
+
+  claim if reader.source == writer.source { result == 0 }
+
+  slope(reader.parity) * (reader.source - writer.source)
 }
 
+// The round in which the writer recovers the word that lies on the reader's first word.
+pub spec fn ready_in(reader: Lane, writer: Lane) -> Int { writer.start + shift_of(reader, writer) }
+
 // No lane needs a word before it's there. Within a round, earlier lanes go first.
-spec fn can_run(lanes: [Lane]) -> Bool {
+pub spec fn can_run(lanes: [Lane]) -> Bool {
   every later in 0..lanes.size {
     every earlier in 0..later {
       ready_in(lanes[later], lanes[earlier]) <= lanes[later].start
@@ -93,38 +125,25 @@ spec fn can_run(lanes: [Lane]) -> Bool {
   }
 }
 
+// Each lane needs the very word that the lane before has just recovered.
+pub spec fn is_chain(lanes: [Lane]) -> Bool {
+  every i in 1..lanes.size { follows(lanes[i - 1], lanes[i]) }
+}
+
 spec fn follows(earlier: Lane, later: Lane) -> Bool {
   earlier.source < later.source
-    and slope_of(earlier.parity) > slope_of(later.parity)
+    and slope(earlier.parity) > slope(later.parity)
     and ready_in(later, earlier) == later.start
 }
 
-proof fn a_chain_can_run(lanes: [Lane]) {
-  require every i in 1..lanes.size { follows(lanes[i - 1], lanes[i]) }
-  claim can_run(lanes)
-
-  prove every later in 0..lanes.size {
-    every earlier in 0..later {
-      ready_in(lanes[later], lanes[earlier]) <= lanes[later].start
-        and ready_in(lanes[earlier], lanes[later]) < lanes[earlier].start
-    }
-  } by {
-    between(lanes, earlier, later)
-  }
+// Whether each lane needs the last round's words from the next lane, and from the one two before.
+pub spec fn uses_last_round(lanes: [Lane]) -> Bool {
+  (every i in 1..lanes.size { ready_in(lanes[i - 1], lanes[i]) == lanes[i - 1].start - 1 })
+    and every i in 2..lanes.size { ready_in(lanes[i], lanes[i - 2]) == lanes[i].start - 1 }
 }
 
-// Plotted against their packets, the lanes' starts make a concave curve, so the line between any
-// two is less steep than the first one's slope, and at least as steep as the second one's.
-proof fn between(lanes: [Lane], earlier: Int, later: Int) {
-  require 0 <= earlier < later < lanes.size
-  require every i in 1..lanes.size { follows(lanes[i - 1], lanes[i]) }
-  decreases later
-  claim lanes[earlier].source < lanes[later].source
-  claim slope_of(lanes[earlier].parity) > slope_of(lanes[later].parity)
-  claim ready_in(lanes[later], lanes[earlier]) <= lanes[later].start
-  claim ready_in(lanes[earlier], lanes[later]) < lanes[earlier].start
-
-  prove follows(lanes[later - 1], lanes[later])
-
-  if earlier < later - 1 { between(lanes, earlier, later - 1) }
+pub spec fn is_within_reach(lanes: [Lane], reach: Int) -> Bool {
+  every reader in lanes {
+    every writer in lanes { -reach <= shift_of(reader, writer) <= reach }
+  }
 }
