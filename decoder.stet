@@ -135,6 +135,7 @@ fn Decoder.remember(edit self, loss: Loss) -> Size {
 
 // Adds the lost packets to the block: all of them, or none.
 fn rebuild(edit block: Block, schedule: Schedule, edit rows: Rows) fails Unrecoverable {
+  proved require every lane in schedule.lanes { lane.source < block.code.sources }
   claim succeeds or fails :damaged
   claim block.keeps_all_of(old block)
   claim if fails { identical(block, old block) }

@@ -9,6 +9,11 @@ import ./schedule { Lane, Schedule }
 
 // Lays out the rows, and fills each with its lane's stretch of the mix.
 pub fn isolate_lost(block: Block, schedule: Schedule, frame_size: Size, edit rows: Rows) {
+  proved require every lane in schedule.lanes { lane.source < block.code.sources }
+  claim rows.words == (frame_size + 7) / 8
+    and rows.is_laid_out(schedule)
+    and rows.has_clear_margins()
+
   code = block.code
   gentle = count_gentle(code, schedule.lanes, frame_size)
 

@@ -4,6 +4,7 @@
 import ./code { Code, word_size }
 import ./quad { chunk_size }
 import ./schedule { Schedule }
+import ./words { keeps_other_words, word_of, zero_word }
 
 // A decoder keeps a workspace of up to this many bytes for its next block.
 const max_kept = 64 << 10
@@ -22,6 +23,9 @@ pub fn Rows.new() -> Rows { Rows {} }
 
 // Makes room for a schedule's rows, and for `spill` bytes of scrap on each side of them.
 pub fn Rows.arrange(edit self, code: Code, schedule: Schedule, frame_size: Size, spill: Size) {
+  proved require every lane in schedule.lanes { lane.source < code.sources }
+  claim @words == (frame_size + 7) / 8 and @is_laid_out(schedule) and @has_gaps(spill)
+
   @words = frame_size.ceil_div(word_size)
   @margin = min(schedule.reach, @words) * word_size
   gap = max(@margin, spill).round_up(chunk_size)
@@ -31,7 +35,14 @@ pub fn Rows.arrange(edit self, code: Code, schedule: Schedule, frame_size: Size,
 
   var at = idle + gap
   @starts.clear()
-  for lane in schedule.lanes {
+  for i, lane in schedule.lanes {
+    invariant @starts.size == i and at % word_size == 0 and at >= idle + gap
+    invariant every start in @starts {
+      start % word_size == 0 and start >= idle + gap and start + 8 * @words + gap <= at
+    }
+
+    invariant are_apart(@starts, 8 * @words + gap)
+
     // A row keeps the place in a chunk that it has in its parity, so that quads are aligned.
     @starts.push(at + code.offset(lane.parity, lane.source) % chunk_size)
     at += frame_size.round_up(chunk_size) + chunk_size + gap
@@ -48,15 +59,83 @@ pub fn Rows.row(self, lane: Size) -> edit [u8] {
 }
 
 pub fn Rows.clear_margins(edit self) {
-  if @margin == 0 { return }
-  for start in @starts {
-    end = start + @words * word_size
-    @bytes[start - @margin..start].fill(0)
-    @bytes[end..end + @margin].fill(0)
+  proved require @margin % word_size == 0 and @has_gaps(@margin)
+  claim @bytes.size == old @bytes.size and @has_clear_margins()
+  claim every lane in 0..@starts.size {
+    every word in 0..@words { @word(lane, word) == (old self).word(lane, word) }
   }
+
+  if @margin == 0 { return }
+  for i, start in @starts {
+    invariant @bytes.size == old @bytes.size
+    invariant every lane in 0..@starts.size {
+      every word in -@margin / 8..@words + @margin / 8 {
+        if 0 <= word < @words {
+          @word(lane, word) == (old self).word(lane, word)
+        } else {
+          lane >= i or @word(lane, word) == 0
+        }
+      }
+    }
+
+    end = start + @words * word_size
+    clear(edit @bytes, start - @margin, start)
+    clear(edit @bytes, end, end + @margin)
+  }
+}
+
+inline fn clear(edit bytes: [u8], start: Int, end: Int) {
+  proved require start % word_size == 0 and end % word_size == 0
+  claim every word in 0..bytes.size {
+    word_of(bytes, word) == if start <= 8 * word < end { 0 } else { word_of(old bytes, word) }
+  }
+
+  bytes[start..end].fill(0)
+
+  proof keeps_other_words(bytes, old bytes, start / 8, end / 8)
+  prove every word in start / 8..end / 8 { word_of(bytes, word) == 0 } by { zero_word(bytes, word) }
 }
 
 // One huge block shouldn't cost memory for the rest of the stream.
 pub fn Rows.free_if_large(edit self) {
   if @bytes.size + word_size * @starts.size > max_kept { self = Rows.new() }
+}
+
+// The claims are written in terms of these definitions.
+
+// A word of a lane's row, or of the margins on either side of it.
+pub spec fn Rows.word(self, lane: Int, word: Int) -> u64 {
+  require 0 <= lane < @starts.size
+
+  word_of(@bytes, @starts[lane] / 8 + word)
+}
+
+// Each lane has a row, with margins that cover the schedule's reach, and room to idle.
+pub spec fn Rows.is_laid_out(self, schedule: Schedule) -> Bool {
+  room = @margin + 8 * schedule.last_start
+  @starts.size == schedule.lanes.size
+    and @margin == 8 * min(schedule.reach, @words)
+    and @has_gaps(@margin)
+    and every start in @starts { room <= start <= @bytes.size - 8 * @words - room }
+}
+
+// Each row has this many bytes on either side of it that aren't in any row.
+pub spec fn Rows.has_gaps(self, gap: Int) -> Bool {
+  are_apart(@starts, 8 * @words + gap) and every start in @starts {
+    start % 8 == 0 and gap <= start <= @bytes.size - 8 * @words - gap
+  }
+}
+
+pub spec fn Rows.has_clear_margins(self) -> Bool {
+  every lane in 0..@starts.size {
+    every word in -@margin / 8..@words + @margin / 8 {
+      0 <= word < @words or @word(lane, word) == 0
+    }
+  }
+}
+
+pub spec fn are_apart(starts: [Int], distance: Int) -> Bool {
+  every later in 0..starts.size {
+    every earlier in 0..later { starts[earlier] + distance <= starts[later] }
+  }
 }

@@ -114,3 +114,29 @@ pub proof fn loads_copy(bytes: [u8], at: Int, other: [u8], word: Int) {
   loaded_word_has_bytes(bytes, at)
   same_bytes(bytes.load_le64(at), word_of(other, word))
 }
+
+pub proof fn words_of_slice(bytes: [u8], first: Int, words: Int) {
+  require first >= 0 and words >= 0 and 8 * (first + words) <= bytes.size
+
+  spec slice = bytes[8 * first..8 * (first + words)]
+  claim every word in 0..words { word_of(slice, word) == word_of(bytes, first + word) }
+
+  prove every word in 0..words { word_of(slice, word) == word_of(bytes, first + word) } by {
+    same_word(slice, word, bytes, first + word)
+  }
+}
+
+// An edit that stays between two words leaves the other words alone.
+pub proof fn keeps_other_words(bytes: [u8], was: [u8], first: Int, end: Int) {
+  require bytes.size == was.size
+  require every at in 0..bytes.size { 8 * first <= at < 8 * end or bytes[at] == was[at] }
+  claim every word in 0..bytes.size {
+    first <= word < end or word_of(bytes, word) == word_of(was, word)
+  }
+
+  prove every word in 0..bytes.size {
+    first <= word < end or word_of(bytes, word) == word_of(was, word)
+  } by {
+    same_word(bytes, word, was, word)
+  }
+}
