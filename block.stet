@@ -123,3 +123,18 @@ pub spec fn Block.arrived(self, count: Int) -> [Int] {
   if count == 0 { return [] }
   @arrived(count - 1) + if @shard(@code.sources + count - 1) is none { [] } else { [count - 1] }
 }
+
+// The packets, with no bytes in place of each one that's missing.
+pub spec fn Block.packets_here(self) -> [[u8]] {
+  opaque
+
+  claim result.size == @code.sources
+  claim every source, packet in result { packet == @contents(source) }
+
+  range_list(0, @code.sources).map(source => @contents(source))
+}
+
+// A shard's bytes, or no bytes if it's missing.
+pub spec fn Block.contents(self, index: Int) -> [u8] {
+  if 0 <= index < @slots.size and @slots[index] is some(bytes) { bytes } else { [] }
+}

@@ -3,7 +3,7 @@
 import lru { Lru }
 import ./block { Block, Rejected, counts_by_index }
 import ./code { Code, Count, word_size }
-import ./isolate { isolate_lost, parity_of }
+import ./isolate { has_parity, isolate_lost, longest_by, parity_of, sizes_fit }
 import ./loss { Loss }
 import ./mix { read_frame }
 import ./rows { Rows }
@@ -135,7 +135,7 @@ fn Decoder.remember(edit self, loss: Loss) -> Size {
 
 // Adds the lost packets to the block: all of them, or none.
 fn rebuild(edit block: Block, schedule: Schedule, edit rows: Rows) fails Unrecoverable {
-  proved require every lane in schedule.lanes { lane.source < block.code.sources }
+  proved require every lane in schedule.lanes { has_parity(block, lane) }
   claim succeeds or fails :damaged
   claim block.keeps_all_of(old block)
   claim if fails { identical(block, old block) }
@@ -162,6 +162,9 @@ fn rebuild(edit block: Block, schedule: Schedule, edit rows: Rows) fails Unrecov
 // Returns the length of the block's longest packet, which each parity's size gives away.
 fn longest_packet(block: Block, lanes: [Lane]) -> Size fails Unrecoverable {
   require not lanes.is_empty()
+  proved require every lane in lanes { has_parity(block, lane) }
+  claim succeeds == sizes_fit(block, lanes, longest_by(block, lanes[0]))
+  claim if succeeds { result == longest_by(block, lanes[0]) } else { fails :damaged }
 
   longest = Size.of(size_without_overhang(block, lanes[0])) else fail :damaged
   if lanes.any(lane => size_without_overhang(block, lane) != longest) { fail :damaged }
@@ -173,6 +176,8 @@ fn longest_packet(block: Block, lanes: [Lane]) -> Size fails Unrecoverable {
 }
 
 fn size_without_overhang(block: Block, lane: Lane) -> Int {
+  claim result == longest_by(block, lane)
+
   parity_of(block, lane).size - block.code.overhang(lane.parity)
 }
 
@@ -202,7 +207,8 @@ spec fn has_just(block: Block, shards: [Shard]) -> Bool {
     }
 }
 
-// Whether the schedule has a lane for each lost packet, and no others.
+// Whether the schedule has a lane for each lost packet and no others, on the loss's parities.
 spec fn covers(schedule: Schedule, loss: Loss) -> Bool {
   schedule.lanes.map(lane => lane.source) == loss.lost()
+    and every lane in schedule.lanes { loss.parities().has(lane.parity) }
 }

@@ -48,7 +48,7 @@ pub inline fn Quad.offset(self, parity: Int) -> Size {
 // one long packet doesn't slow down the rest of its block.
 pub fn Quad.chunks(self, n: Count) -> Chunks {
   claim @fits_in(result, n)
-  claim result == 0 or any packet in @packets { result == most_chunks(n, packet.size) }
+  claim @needs(result, n)
 
   var longest: Size = 0
   for i in 0..quad_size { longest = max(longest, @packets[i].size) }
@@ -247,6 +247,13 @@ pub spec fn Quad.is_of(self, packets: [[u8]], next: Int) -> Bool {
 pub spec fn Quad.fits_in(self, chunks: Int, n: Int) -> Bool {
   every packet in @packets {
     packet.is_empty() or 8 + packet.size + 8 * (n / 2) * (quad_size - 1) <= chunks * chunk_size
+  }
+}
+
+// Whether fewer chunks than this might not do.
+pub spec fn Quad.needs(self, chunks: Int, n: Int) -> Bool {
+  chunks == 0 or any packet in @packets {
+    (chunks - 1) * chunk_size < 8 + packet.size + 8 * (n / 2) * (quad_size - 1)
   }
 }
 

@@ -126,6 +126,13 @@ pub spec fn Rows.has_gaps(self, gap: Int) -> Bool {
   }
 }
 
+pub spec fn Rows.has_layout_of(self, other: Rows) -> Bool {
+  @bytes.size == other.bytes.size
+    and @starts == other.starts
+    and @words == other.words
+    and @margin == other.margin
+}
+
 pub spec fn Rows.has_clear_margins(self) -> Bool {
   every lane in 0..@starts.size {
     every word in -@margin / 8..@words + @margin / 8 {

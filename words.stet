@@ -140,3 +140,5 @@ pub proof fn keeps_other_words(bytes: [u8], was: [u8], first: Int, end: Int) {
     same_word(bytes, word, was, word)
   }
 }
+
+pub proof fn xor_regroups(a: u64, b: u64, c: u64) { claim (a ^ b) ^ c == a ^ (b ^ c) }

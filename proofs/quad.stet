@@ -110,3 +110,26 @@ pub proof fn adds_quad(
     mixes_its_packets(quad, packets, next, n, chunks, parity, word)
   }
 }
+
+// A quad's chunks run at most one chunk past the end of the longest of the first n parities.
+pub proof fn stays_in_span(quad: Quad, packets: [[u8]], next: Int, n: Int, chunks: Int, span: Int) {
+  require quad.is_of(packets, next) and 0 <= n <= max_gentle and quad.needs(chunks, n)
+  require every packet in packets {
+    8 + packet.size + 8 * (n / 2) * (packets.size - 1) + chunk_size <= span
+  }
+
+  claim every parity in 0..n { quad.offset(parity) + chunks * chunk_size <= span }
+
+  prove 8 + packets[0].size + 8 * (n / 2) * (packets.size - 1) + chunk_size <= span
+  prove every i in 0..quad_size {
+    8 + quad.packets[i].size + 8 * (n / 2) * (packets.size - 1) + chunk_size <= span
+  }
+
+  prove every parity in 0..n {
+    quad.offset(parity) <= 8 * (n / 2) * (packets.size - quad_size)
+  } by {
+    cases parity, n
+  }
+
+  cases n
+}

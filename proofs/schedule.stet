@@ -89,3 +89,16 @@ proof fn a_burst_uses_last_round(lanes: [Lane]) {
     unfold shift_of(lanes[i], lanes[i - 2])
   }
 }
+
+pub proof fn parities_differ(schedule: Schedule) {
+  spec lanes = schedule.lanes
+  claim every later in 0..lanes.size {
+    every earlier in 0..later { lanes[earlier].parity != lanes[later].parity }
+  }
+
+  prove every later in 0..lanes.size {
+    every earlier in 0..later { lanes[earlier].parity != lanes[later].parity }
+  } by {
+    between(lanes, earlier, later)
+  }
+}
