@@ -6,6 +6,7 @@ import ./code { Code, Count, word_size }
 import ./isolate { has_parity, isolate_lost, longest_by, parity_of, sizes_fit }
 import ./loss { Loss }
 import ./mix { read_frame }
+import ./puzzle { Puzzle }
 import ./rows { Rows }
 import ./schedule { Lane, Schedule }
 import ./unzip { unzip }
@@ -145,7 +146,8 @@ fn rebuild(edit block: Block, schedule: Schedule, edit rows: Rows) fails Unrecov
 
   frame_size = word_size + longest_packet(block, schedule.lanes)
   isolate_lost(block, schedule, frame_size, edit rows)
-  unzip(edit rows, schedule)
+  puzzle: ProofOnly<Puzzle> = proof_only(Puzzle { block, schedule, words: rows.words })
+  unzip(edit rows, schedule, puzzle)
 
   for i in 0..schedule.lanes.size {
     if read_frame(rows.row(i)[..frame_size]) is none { fail :damaged }

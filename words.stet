@@ -77,12 +77,11 @@ pub proof fn loads_word(bytes: [u8], word: Int) {
 }
 
 pub inline fn load_word(bytes: [u8], at: Int) -> u64 {
-  proved require at % 8 == 0 and 0 <= at <= bytes.size - 8
-  claim result == word_of(bytes, at / 8)
+  claim if at % 8 == 0 { result == word_of(bytes, at / 8) }
 
-  proof loads_word(bytes, at / 8)
-
-  bytes.load_le64(at)
+  word = bytes.load_le64(at)
+  proof if at % 8 == 0 { loads_word(bytes, at / 8) }
+  word
 }
 
 pub inline fn store_word(edit bytes: [u8], at: Int, value: u64) {
