@@ -6,10 +6,10 @@ import ./code { Code, Count, word_size }
 import ./isolate { has_parity, isolate_lost, longest_by, parity_of, sizes_fit }
 import ./loss { Loss }
 import ./mix { read_frame }
-import ./puzzle { Puzzle }
+import ./puzzle { Puzzle, is_for }
 import ./rows { Rows }
 import ./schedule { Lane, Schedule }
-import ./unzip { unzip }
+import ./unzip { row_has_packet, unzip }
 
 // Keep one for a whole stream, so that it can reuse its schedules. It works with any code.
 pub type Decoder {
@@ -109,6 +109,16 @@ pub fn Decoder.repair(edit self, edit block: Block) fails Unrecoverable {
   spec lacking = old block.code.sources - (old block).shards_here()
   claim if lacking > 0 { fails :too_few(more) and more == lacking } else { never fails :too_few(_) }
 
+  // The answer depends on the block alone, and not on anything that the decoder holds.
+  claim if lacking <= 0 {
+    if Loss.of(old block) is some(loss) {
+      puzzle = Puzzle.of(old block, Schedule.new(loss.pattern()))
+      if puzzle.has_answer() { succeeds and puzzle.is_answer(block) } else { fails :damaged }
+    } else {
+      succeeds and identical(block, old block)
+    }
+  }
+
   if block.needed() > 0 { fail :too_few(block.needed()) }
   loss = Loss.of(block) else return
   entry = @remember(loss)
@@ -136,25 +146,36 @@ fn Decoder.remember(edit self, loss: Loss) -> Size {
 
 // Adds the lost packets to the block: all of them, or none.
 fn rebuild(edit block: Block, schedule: Schedule, edit rows: Rows) fails Unrecoverable {
-  proved require every lane in schedule.lanes { has_parity(block, lane) }
-  claim succeeds or fails :damaged
+  proved require is_for(schedule, block)
+  spec puzzle = Puzzle.of(old block, schedule)
+  claim if puzzle.has_answer() { succeeds and puzzle.is_answer(block) } else { fails :damaged }
   claim block.keeps_all_of(old block)
   claim if fails { identical(block, old block) }
-  claim if succeeds {
-    every lane in schedule.lanes { block.shard(lane.source) is not none }
-  }
 
   frame_size = word_size + longest_packet(block, schedule.lanes)
   isolate_lost(block, schedule, frame_size, edit rows)
-  puzzle: ProofOnly<Puzzle> = proof_only(Puzzle { block, schedule, words: rows.words })
-  unzip(edit rows, schedule, puzzle)
+  unzip(edit rows, schedule, proof_only(puzzle))
 
   for i in 0..schedule.lanes.size {
+    invariant every checked in 0..i { word_size + Int(puzzle.solved(checked, 0)) <= frame_size }
+
+    proof row_has_packet(rows, puzzle, i, frame_size)
+
     if read_frame(rows.row(i)[..frame_size]) is none { fail :damaged }
   }
 
   for i, lane in schedule.lanes {
-    invariant every added in schedule.lanes[..i] { block.shard(added.source) is not none }
+    invariant block.keeps_all_of(old block)
+    invariant every added in 0..i {
+      block.shard(schedule.lanes[added].source) is some(packet) and packet == puzzle.packet(added)
+    }
+
+    invariant every index in 0..block.code.shards() {
+      block.shard(index) == (old block).shard(index)
+        or any added in 0..i { schedule.lanes[added].source == index }
+    }
+
+    proof row_has_packet(rows, puzzle, i, frame_size)
 
     packet = read_frame(rows.row(i)[..frame_size]) else panic("every frame has been checked")
     block.add(lane.source, copy packet) catch _ { panic("a lost packet's place is empty") }

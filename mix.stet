@@ -6,7 +6,7 @@
 
 import ./code { word_size }
 import ./format { frame_word }
-import ./words { byte_at, load_word, store_word, word_of, xored_word }
+import ./words { byte_at, load_word, loads_word, store_word, word_of, xored_word }
 
 // XORs a packet's frame into target, starting at byte `at`, which is a whole number of words. The
 // decoder's target is only a stretch of a parity, so the frame may stick out at either end.
@@ -41,6 +41,12 @@ pub inline fn mix_frame(edit target: [u8], packet: [u8], at: Int) {
 
 // Returns the packet in a frame that's followed by padding, or none if its length is impossible.
 pub fn read_frame(frame: [u8]) -> [u8]? {
+  spec size = Int(word_of(frame, 0))
+  claim (result is not none) == (word_size + size <= frame.size)
+  claim if result is some(packet) { packet == frame[word_size..word_size + size] }
+
+  proof if frame.size >= word_size { loads_word(frame, 0) }
+
   length = try frame.le64(0)
   if length > u64(frame.size - word_size) { return none }
   frame[word_size..word_size + Int(length)]

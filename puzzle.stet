@@ -1,11 +1,49 @@
 // What unzipping makes of a block, for claims. This needs no workspace, and has no order of rounds.
 
 import ./block { Block }
-import ./isolate { isolated }
+import ./isolate { has_parity, isolated, longest_by, sizes_fit }
 import ./schedule { Schedule, shift_of }
 
 // A block whose frames are this many words long, and the schedule for its loss.
 pub spec data Puzzle { block: Block, schedule: Schedule, words: Int }
+
+pub spec fn Puzzle.of(block: Block, schedule: Schedule) -> Puzzle {
+  Puzzle { block, schedule, words: (8 + longest_in(block, schedule) + 7) / 8 }
+}
+
+pub spec fn longest_in(block: Block, schedule: Schedule) -> Int {
+  if schedule.lanes.is_empty() { 0 } else { longest_by(block, schedule.lanes[0]) }
+}
+
+// Whether the shards' sizes fit together, and no lost packet comes out longer than they allow.
+pub spec fn Puzzle.has_answer(self) -> Bool {
+  longest = longest_in(@block, @schedule)
+  sizes_fit(@block, @schedule.lanes, longest)
+    and every lane in 0..@schedule.lanes.size { Int(@solved(lane, 0)) <= longest }
+}
+
+// Whether this block has each lane's packet, and is otherwise the same as the puzzle's.
+pub spec fn Puzzle.is_answer(self, block: Block) -> Bool {
+  block.code == @block.code
+    and (every i, lane in @schedule.lanes {
+      block.shard(lane.source) is some(packet) and packet == @packet(i)
+    })
+    and every index in 0..block.code.shards() {
+      block.shard(index) == @block.shard(index)
+        or any lane in @schedule.lanes { lane.source == index }
+    }
+}
+
+// The packet in a lane's frame.
+pub spec fn Puzzle.packet(self, lane: Int) -> [u8] {
+  opaque
+
+  require 0 <= lane < @schedule.lanes.size
+  claim result.size == Int(@solved(lane, 0))
+  claim every at, byte in result { byte == byte_of(@solved(lane, 1 + at / 8), at % 8) }
+
+  range_list(0, Int(@solved(lane, 0))).map(at => byte_of(@solved(lane, 1 + at / 8), at % 8))
+}
 
 // A word of the frame of a lane's packet. It has zeros before and after it.
 pub spec fn Puzzle.solved(self, lane: Int, word: Int) -> u64 {
@@ -61,4 +99,11 @@ pub proof fn peels_in_turn(puzzle: Puzzle, lane: Int, word: Int, other: Int) {
 
   unfold puzzle.peeled(lane, word, 0)
   unfold puzzle.peeled(lane, word, other + 1)
+}
+
+// Whether the schedule has a lane for each missing packet and no others, on a parity that's here.
+pub spec fn is_for(schedule: Schedule, block: Block) -> Bool {
+  not schedule.lanes.is_empty()
+    and schedule.lanes.map(lane => lane.source) == block.lost()
+    and every lane in schedule.lanes { has_parity(block, lane) }
 }

@@ -328,3 +328,23 @@ proof fn flat_tap_is(board: Board, reader: Int, writer: Int) {
   prove (reader * count + writer) / count == reader and (reader * count + writer) % count == writer
   unfold board.flat_tap(reader * count + writer)
 }
+
+pub proof fn row_has_packet(rows: Rows, puzzle: Puzzle, lane: Int, frame_size: Int) {
+  require rows.is_laid_out(puzzle.schedule) and is_solved(rows, puzzle)
+  require 0 <= lane < rows.starts.size and 8 <= frame_size <= 8 * rows.words
+
+  spec start = rows.starts[lane]
+  spec frame = rows.bytes[start..start + frame_size]
+  spec size = Int(puzzle.solved(lane, 0))
+  claim word_of(frame, 0) == puzzle.solved(lane, 0)
+  claim if 8 + size <= frame_size { frame[8..8 + size] == puzzle.packet(lane) }
+
+  prove rows.word(lane, 0) == puzzle.solved(lane, 0)
+  same_word(frame, 0, rows.bytes, start / 8)
+  prove every at in 0..min(size, frame_size - 8) { frame[8 + at] == puzzle.packet(lane)[at] } by {
+    word = 1 + at / 8
+    prove rows.word(lane, word) == puzzle.solved(lane, word)
+    word_has_bytes(rows.bytes, start / 8 + word)
+    prove byte_of(rows.word(lane, word), at % 8) == rows.bytes[start + 8 + at]
+  }
+}
