@@ -5,6 +5,7 @@ part proofs/block
 
 import ./ascending { ascends }
 import ./code { Code }
+import ./format { is_shard }
 
 pub type Block { pub readonly code: Code, slots: List<List<u8>?>, held: Size }
   where slots.size == code.sources + code.parities
@@ -91,6 +92,17 @@ pub spec fn Block.shards_here(self) -> Int { @slots.count(slot => slot is not no
 pub spec fn Block.keeps_all_of(self, earlier: Block) -> Bool {
   @code == earlier.code
     and every index, slot in earlier.slots { slot is none or @slots[index] == slot }
+}
+
+// Whether every shard that's here is intact, and was sent for these packets.
+pub spec fn Block.is_from(self, packets: [List<u8>]) -> Bool {
+  packets.size == @code.sources and every index in 0..@code.shards() {
+    @shard(index) is none or is_shard(packets, index, @contents(index))
+  }
+}
+
+pub spec fn Block.has_all(self, packets: [List<u8>]) -> Bool {
+  every source, packet in packets { @shard(source) == some(packet) }
 }
 
 // The indexes of the missing packets, in order.

@@ -3,10 +3,11 @@
 import lru { Lru }
 import ./block { Block, Rejected, counts_by_index }
 import ./code { Code, Count, word_size }
+import ./format { is_shard }
 import ./isolate { has_parity, isolate_lost, longest_by, parity_of, sizes_fit }
 import ./loss { Loss }
 import ./mix { read_frame }
-import ./puzzle { Puzzle, is_for }
+import ./puzzle { Puzzle, intact_block_is_solved, is_for }
 import ./rows { Rows }
 import ./schedule { Lane, Schedule }
 import ./unzip { row_has_packet, unzip }
@@ -67,7 +68,18 @@ pub fn Decoder.decode(edit self, code: Code, take shards: List<Shard>) -> List<L
     if lacking > 0 { fails :too_few(more) and more == lacking } else { never fails :too_few(_) }
   }
 
+  // Enough intact shards give back the packets that were sent.
+  claim every packets: List<List<u8>> {
+    if lacking <= 0 and are_acceptable(code, old shards) and are_from(code, old shards, packets) {
+      succeeds and result == packets
+    }
+  }
+
   var block = collect(code, shards)
+  prove every packets: List<List<u8>> {
+    if are_from(code, old shards, packets) { block.is_from(packets) }
+  }
+
   @repair(edit block)
   block.into_packets()
 }
@@ -108,6 +120,11 @@ pub fn Decoder.repair(edit self, edit block: Block) fails Unrecoverable {
 
   spec lacking = old block.code.sources - (old block).shards_here()
   claim if lacking > 0 { fails :too_few(more) and more == lacking } else { never fails :too_few(_) }
+
+  // Enough intact shards give back the packets that were sent.
+  claim every packets: List<List<u8>> {
+    if lacking <= 0 and (old block).is_from(packets) { succeeds and block.has_all(packets) }
+  }
 
   // The answer depends on the block alone, and not on anything that the decoder holds.
   claim if lacking <= 0 {
@@ -151,6 +168,18 @@ fn rebuild(edit block: Block, schedule: Schedule, edit rows: Rows) fails Unrecov
   claim if puzzle.has_answer() { succeeds and puzzle.is_answer(block) } else { fails :damaged }
   claim block.keeps_all_of(old block)
   claim if fails { identical(block, old block) }
+  claim every packets: List<List<u8>> {
+    if (old block).is_from(packets) { succeeds and block.has_all(packets) }
+  }
+
+  prove every packets: List<List<u8>> {
+    if block.is_from(packets) {
+      puzzle.has_answer()
+        and every i, lane in schedule.lanes { puzzle.packet(i) == packets[lane.source] }
+    }
+  } by {
+    intact_block_is_solved(block, schedule, packets)
+  }
 
   frame_size = word_size + longest_packet(block, schedule.lanes)
   isolate_lost(block, schedule, frame_size, edit rows)
@@ -212,6 +241,12 @@ pub spec fn are_acceptable(code: Code, shards: [Shard]) -> Bool {
     0 <= shard.index < code.sources + code.parities
       and every other in shards { other.index != shard.index or other.bytes == shard.bytes }
   }
+}
+
+// Whether every shard is intact, and was sent for these packets.
+pub spec fn are_from(code: Code, shards: [Shard], packets: [List<u8>]) -> Bool {
+  packets.size == code.sources
+    and every shard in shards { is_shard(packets, shard.index, shard.bytes) }
 }
 
 // A shard that arrives twice counts once.

@@ -59,3 +59,12 @@ pub spec fn has_mix(bytes: [u8], packets: [[u8]], parity: Int, count: Int) -> Bo
     word_of(bytes, word) == mixed(packets, parity, count, word)
   }
 }
+
+// Whether the bytes are the shard with this index, just as it was sent.
+pub spec fn is_shard(packets: [[u8]], index: Int, bytes: [u8]) -> Bool {
+  if 0 <= index < packets.size {
+    bytes == packets[index]
+  } else {
+    is_parity(packets, index - packets.size, bytes)
+  }
+}

@@ -1,8 +1,12 @@
 // What unzipping makes of a block, for claims. This needs no workspace, and has no order of rounds.
 
-import ./block { Block }
+part proofs/puzzle
+
+import ./block { Block, losses_grow }
+import ./format { frame_word, is_parity, longest_of, mixed, slide, slides_are_within_spread }
+import ./words { word_has_bytes, word_of }
 import ./isolate { has_parity, isolated, longest_by, sizes_fit }
-import ./schedule { Schedule, shift_of }
+import ./schedule { Lane, Schedule, shift_of }
 
 // A block whose frames are this many words long, and the schedule for its loss.
 pub spec data Puzzle { block: Block, schedule: Schedule, words: Int }

@@ -41,3 +41,10 @@ pub proof fn counts_by_index(block: Block) {
       == range_list(0, count).count(index => block.shard(index) is not none)
   }
 }
+
+pub proof fn losses_grow(block: Block, fewer: Int, more: Int) {
+  require 0 <= fewer <= more <= block.code.sources
+  claim block.missing(fewer).is_prefix_of(block.missing(more))
+
+  if fewer < more { losses_grow(block, fewer, more - 1) }
+}
