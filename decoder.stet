@@ -254,7 +254,7 @@ pub spec fn count_different(code: Code, shards: [Shard]) -> Int {
   range_list(0, code.sources + code.parities).count(index => has_index(shards, index))
 }
 
-spec fn has_index(shards: [Shard], index: Int) -> Bool {
+pub spec fn has_index(shards: [Shard], index: Int) -> Bool {
   any shard in shards { shard.index == index }
 }
 
