@@ -57,10 +57,16 @@ pub fn Block.shard(self, index: Int) -> read List<u8>? {
   try slot
 }
 
-internal inline fn Block.has(self, index: Size) -> Bool { @slots[index] is not none }
+internal inline fn Block.has(self, index: Size) -> Bool {
+  require index < @code.sources + @code.parities
+
+  @slots[index] is not none
+}
 
 // Returns a shard's bytes, or no bytes if it's missing.
 internal inline fn Block.bytes_of(self, index: Size) -> [u8] {
+  require index < @code.sources + @code.parities
+
   if @slots[index] is some(bytes) { bytes[..] } else { [] }
 }
 

@@ -228,6 +228,7 @@ fn longest_packet(block: Block, lanes: [Lane]) -> Size fails Unrecoverable {
 }
 
 fn size_without_overhang(block: Block, lane: Lane) -> Int {
+  proved require has_parity(block, lane)
   claim result == longest_by(block, lane)
 
   parity_of(block, lane).size - block.code.overhang(lane.parity)

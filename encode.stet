@@ -112,7 +112,11 @@ fn Code.build_gentle(self, packets: [List<u8>], count: Count, longest: Size) -> 
 simd fn Code.mix_quads<n>(self, edit parities: [List<u8>], packets: [List<u8>]) {
   require n <= parities.size and quad_size <= @sources == packets.size
   proved require n <= max_gentle
-  proved require every parity in 0..n { parities[parity].all(byte => byte == 0) }
+  spec most = (8 + longest_of(packets) + 8 * (n / 2) * (quad_size - 1) + 63) / chunk_size
+  proved require every parity in 0..n {
+    parities[parity].size == @room_for(parity, most) and parities[parity].all(byte => byte == 0)
+  }
+
   claim every parity in 0..n {
     parities[parity].size == (old parities)[parity].size
       and has_mix(parities[parity], packets, parity, @sources)
@@ -133,6 +137,12 @@ simd fn Code.mix_quads<n>(self, edit parities: [List<u8>], packets: [List<u8>]) 
     chunks = quad.chunks(n)
     spec before = parities
     prove quad.is_of(packets, next)
+    prove chunks <= most
+    prove every parity in 0..n {
+      quad.offset(parity) + chunks * chunk_size <= @room_for(parity, most)
+    } by {
+      cases parity
+    }
 
     // allow(slow-guard): Checking each parity once saves checking it for every chunk.
     xor_quad<n>(edit parities, quad, chunks)
@@ -149,11 +159,11 @@ simd fn Code.mix_quads<n>(self, edit parities: [List<u8>], packets: [List<u8>]) 
 }
 
 inline fn xor_quad<n>(edit parities: [List<u8>], quad: Quad, chunks: Chunks) {
-  require every parity in 0..n {
+  require n <= parities.size and every parity in 0..n {
     quad.offset(parity) + chunks * chunk_size <= parities[parity].size
   }
 
-  proved require n <= max_gentle and n <= parities.size
+  proved require n <= max_gentle
   claim every p in 0..n { quad.is_added(parities[p], (old parities)[p], p, chunks * 8) }
 
   quad.mix<n>(chunks, (parity, at, sum) => {

@@ -53,6 +53,9 @@ pub fn isolate_lost(block: Block, schedule: Schedule, frame_size: Size, edit row
 
   fill_rows(block, schedule, gentle, edit rows, edit targets)
 
+  prove gentle == 0
+    or every parity in 0..max_gentle { targets.origins[parity] + targets.span <= rows.bytes.size }
+
   spec filled = rows
   match gentle {
     0 => {}
@@ -153,6 +156,8 @@ fn count_gentle(code: Code, lanes: [Lane], frame_size: Size) -> Count {
 }
 
 pub fn parity_of(block: Block, lane: Lane) -> [u8] {
+  proved require has_parity(block, lane)
+
   block.shard(block.code.sources + lane.parity) else panic("a lane's parity has arrived")
 }
 
@@ -160,6 +165,7 @@ pub fn parity_of(block: Block, lane: Lane) -> [u8] {
 fn copy_stretch(block: Block, lane: Lane, offset: Size, edit row: [u8]) {
   spec parity = block.contents(block.code.sources + lane.parity)
   proved require offset % word_size == 0 and row.size % word_size == 0
+  proved require has_parity(block, lane) and row.size >= word_size
   proved require offset + row.size < parity.size + word_size
   claim every word in 0..row.size / 8 { word_of(row, word) == word_of(parity, offset / 8 + word) }
 
@@ -211,6 +217,7 @@ simd fn mix_quads<n>(block: Block, edit bytes: [u8], targets: Targets) {
   require quad_size <= block.code.sources
   spec packets = block.packets_here()
   proved require targets.end_at(n)
+  proved require every parity in 0..n { targets.origins[parity] + targets.span <= bytes.size }
   proved require every packet in packets {
     8 + packet.size + 8 * (n / 2) * (packets.size - 1) + chunk_size <= targets.span
   }

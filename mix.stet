@@ -11,7 +11,7 @@ import ./words { byte_at, load_word, loads_word, store_word, word_of, xored_word
 // XORs a packet's frame into target, starting at byte `at`, which is a whole number of words. The
 // decoder's target is only a stretch of a parity, so the frame may stick out at either end.
 pub inline fn mix_frame(edit target: [u8], packet: [u8], at: Int) {
-  proved require at % word_size == 0
+  proved require at % word_size == 0 and -(1 << 56) <= at <= 1 << 56
 
   // A target that ends in the middle of a word has room for the whole frame.
   proved require target.size % word_size == 0 or at + word_size + packet.size <= target.size

@@ -41,6 +41,8 @@ pub inline fn Quad.new(sources: Count, next: Count, packet_at: fn(Count) -> [u8]
 
 // The offset in bytes at which the quad starts in a parity.
 pub inline fn Quad.offset(self, parity: Int) -> Size {
+  require 0 <= parity < max_gentle
+
   word_size * steepness(parity) * if rises(parity) { @before } else { @after }
 }
 
@@ -57,6 +59,8 @@ pub fn Quad.chunks(self, n: Count) -> Chunks {
 
 // The most chunks that a quad can cover, if none of its packets is longer than this.
 pub fn most_chunks(n: Count, longest: Size) -> Chunks {
+  proved require longest <= 1 << 48  // No list is longer.
+
   (word_size + longest + word_size * (n / 2) * (quad_size - 1)).ceil_div(chunk_size)
 }
 
@@ -186,6 +190,7 @@ inline fn xor_slid(edit sum: Chunk, older: Chunk, previous: Chunk, current: Chun
 }
 
 pub inline fn xor_chunk(edit bytes: [u8], at: Int, chunk: Chunk) {
+  require 0 <= at <= bytes.size - chunk_size
   claim if at % word_size == 0 {
     every word in 0..bytes.size {
       word_of(bytes, word) == word_of(old bytes, word) ^ (chunk.get(word - at / 8) else 0)
@@ -269,6 +274,8 @@ pub spec fn Quad.word(self, parity: Int, count: Int, word: Int) -> u64 {
 // Whether the first `words` words of the quad have been XORed into a parity.
 pub spec fn Quad.is_added(self, bytes: [u8], was: [u8], parity: Int, words: Int) -> Bool {
   opaque
+
+  require 0 <= parity < max_gentle
 
   first = @offset(parity) / 8
   bytes.size == was.size and every word in 0..bytes.size {

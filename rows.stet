@@ -9,6 +9,9 @@ import ./words { keeps_other_words, word_of, zero_word }
 // A decoder keeps a workspace of up to this many bytes for its next block.
 const max_kept = 64 << 10
 
+// No list is longer than this.
+const max_workspace = 1 << 48
+
 pub type Rows {
   pub bytes: List<u8> = [],
   // The offset of each lane's row.
@@ -44,6 +47,7 @@ pub fn Rows.arrange(edit self, code: Code, schedule: Schedule, frame_size: Size,
     invariant are_apart(@starts, 8 * @words + gap)
 
     // A row keeps the place in a chunk that it has in its parity, so that quads are aligned.
+    if at > max_workspace { out_of_memory() }
     @starts.push(at + code.offset(lane.parity, lane.source) % chunk_size)
     at += frame_size.round_up(chunk_size) + chunk_size + gap
   }
@@ -53,6 +57,9 @@ pub fn Rows.arrange(edit self, code: Code, schedule: Schedule, frame_size: Size,
     @bytes = List.filled(at + idle, 0)
   }
 }
+
+// It would take terabytes of shards to get here.
+pub fn out_of_memory() -> never { panic("the workspace is larger than any memory") }
 
 pub fn Rows.row(self, lane: Size) -> edit [u8] {
   @bytes[@starts[lane]..@starts[lane] + @words * word_size]
@@ -85,6 +92,7 @@ pub fn Rows.clear_margins(edit self) {
 }
 
 inline fn clear(edit bytes: [u8], start: Int, end: Int) {
+  require 0 <= start <= end <= bytes.size
   proved require start % word_size == 0 and end % word_size == 0
   claim every word in 0..bytes.size {
     word_of(bytes, word) == if start <= 8 * word < end { 0 } else { word_of(old bytes, word) }

@@ -11,7 +11,7 @@ part proofs/schedule
 
 import ./format { slope }
 import ./ascending { ascends }
-import ./code { Count, Slope, slope_of }
+import ./code { Count, Slope, max_count, slope_of }
 
 // Which packets were lost, and which parities stand in for them, both in ascending order.
 pub data Pattern { lost: List<Count>, parities: List<Count> } where lost.size == parities.size
@@ -28,6 +28,7 @@ pub type Schedule {
   pub readonly is_burst: Bool,
 }
   claim can_run(@lanes) and is_chain(@lanes)
+  claim @lanes.size <= max_count + 1
   claim is_within_reach(@lanes, @reach)
   claim every lane in @lanes { lane.start <= @last_start }
   claim if @is_burst { uses_last_round(@lanes) }
@@ -50,6 +51,7 @@ pub fn Schedule.new(pattern: Pattern) -> Schedule {
     unfold shift_of(lanes[i], lanes[i - 1])
   }
 
+  prove every i in 0..lanes.size { lanes[i].source >= i }
   prove can_run(lanes) by { a_chain_can_run(lanes) }
 
   var reach: Size = 0
@@ -87,12 +89,16 @@ pub fn Lane.shift(self, other: Lane) -> Int {
 // rounds are counted from the first lane's start, so some may be negative.
 fn start_rounds(lost: [Count], slopes: [Slope]) -> List<Int> {
   require slopes.size == lost.size
+  proved require ascends(lost)
+  claim every start in result { -(1 << 51) <= start <= 1 << 51 }
   claim result.size == lost.size and every i in 1..lost.size {
     result[i] == result[i - 1] + slopes[i] * (lost[i] - lost[i - 1])
   }
 
   var starts = List.filled(lost.size, 0)
   for i in 1..lost.size {
+    invariant every j, start in starts { -(1 << 25) * lost[j] <= start <= (1 << 25) * lost[j] }
+
     starts[i] = starts[i - 1] + slopes[i] * (lost[i] - lost[i - 1])
   }
 

@@ -89,6 +89,7 @@ fn unzip_few<n>(edit rows: Rows, schedule: Schedule, board: ProofOnly<Board>) {
 }
 
 fn unzip_many(edit rows: Rows, schedule: Schedule, board: ProofOnly<Board>) {
+  proved require not schedule.lanes.is_empty()
   proved require identical(board.puzzle.schedule, schedule) and rows.has_layout_of(board.rows)
   proved require board.is_at(rows.bytes, 0, 0)
   claim rows.has_layout_of(board.rows)

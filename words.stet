@@ -77,6 +77,7 @@ pub proof fn loads_word(bytes: [u8], word: Int) {
 }
 
 pub inline fn load_word(bytes: [u8], at: Int) -> u64 {
+  require 0 <= at <= bytes.size - 8
   claim if at % 8 == 0 { result == word_of(bytes, at / 8) }
 
   word = bytes.load_le64(at)
@@ -85,6 +86,7 @@ pub inline fn load_word(bytes: [u8], at: Int) -> u64 {
 }
 
 pub inline fn store_word(edit bytes: [u8], at: Int, value: u64) {
+  require 0 <= at <= bytes.size - 8
   claim if at % 8 == 0 {
     every word in 0..bytes.size {
       word_of(bytes, word) == if word == at / 8 { value } else { word_of(old bytes, word) }

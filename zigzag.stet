@@ -6,6 +6,8 @@
 
 pub module
 
+must only panic explicitly
+
 import ./block
 import ./code
 import ./decoder

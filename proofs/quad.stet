@@ -12,7 +12,7 @@ pub proof fn adds_chunk(
   at: Int,
   sum: Chunk,
 ) {
-  require at >= 0 and at % 8 == 0 and quad.offset(parity) % 8 == 0
+  require 0 <= parity < max_gentle and at >= 0 and at % 8 == 0 and quad.offset(parity) % 8 == 0
   require quad.is_added(before, was, parity, at / 8) and bytes.size == before.size
   require every j in 0..chunk_words { sum[j] == quad.word(parity, quad_size, at / 8 + j) }
   require every word in 0..bytes.size {
