@@ -24,6 +24,7 @@ pub Rejected is Shown {
 }
 
 pub fn Block.new(code: Code) -> Block {
+  claim never panics
   claim result.code == code and result.needed() == code.sources
   claim every index: Int { result.shard(index) is none }
 
@@ -33,6 +34,7 @@ pub fn Block.new(code: Code) -> Block {
 // Keeps a shard, without copying it. Networks repeat packets, so an exact repeat is ignored. One
 // that differs is refused, since one of the two is damaged or belongs to another block.
 pub fn Block.add(edit self, index: Int, take bytes: List<u8>) fails Rejected {
+  claim never panics
   claim @keeps_all_of(old self)
   claim fails
     == (not (0 <= index < @code.sources + @code.parities)

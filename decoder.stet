@@ -8,7 +8,7 @@ import ./isolate { has_parity, isolate_lost, longest_by, parity_of, sizes_fit }
 import ./loss { Loss }
 import ./mix { read_frame }
 import ./puzzle { Puzzle, intact_block_is_solved, is_for }
-import ./rows { Rows }
+import ./rows { Rows, out_of_memory }
 import ./schedule { Lane, Schedule }
 import ./unzip { row_has_packet, unzip }
 
@@ -19,7 +19,7 @@ pub type Decoder {
   // How many repairs had to work out their schedule.
   pub readonly schedules_built: Size = 0,
 }
-  claim lru.is_well_formed(@schedules)
+  claim lru.is_well_formed(@schedules) and @schedules.max_weight == 0
   claim every entry in @schedules.entries {
     entry.key.is_valid() and identical(entry.value, Schedule.new(entry.key.pattern()))
   }
@@ -55,6 +55,8 @@ pub fn Decoder.new(max_schedules: MaxSchedules = 256) -> Decoder {
 // shards one at a time, use a Block and `repair`.
 pub fn Decoder.decode(edit self, code: Code, take shards: List<Shard>) -> List<List<u8>>
     fails Rejected | Unrecoverable {
+  claim never panics except [out_of_memory, count_one]
+  claim terminates
   claim if succeeds {
     result.size == code.sources and every shard in old shards {
       shard.index >= code.sources or (shard.index >= 0 and result[shard.index] == shard.bytes)
@@ -112,6 +114,8 @@ fn collect(code: Code, take shards: List<Shard>) -> Block fails Rejected {
 // Rebuilds a block's missing packets, so that block.shard(i) has each of them. After a failure the
 // block is as it was, so more shards can be added.
 pub fn Decoder.repair(edit self, edit block: Block) fails Unrecoverable {
+  claim never panics except [out_of_memory, count_one]
+  claim terminates
   claim block.keeps_all_of(old block)
   claim if fails { identical(block, old block) }
   claim if succeeds {
@@ -156,10 +160,13 @@ fn Decoder.remember(edit self, loss: Loss) -> Size {
 
   if @schedules.find_index(loss) is some(entry) { return entry }
 
-  @schedules_built += 1
+  count_one(edit @schedules_built)
   _ = @schedules.put(loss, Schedule.new(loss.pattern()), weight: 0)
   @schedules.peek_index(loss) else panic("an entry that weighs nothing is always stored")
 }
+
+// This overflows after 2^56 schedules, which is two thousand years of one every microsecond.
+fn count_one(edit count: Size) { count += 1 }
 
 // Adds the lost packets to the block: all of them, or none.
 fn rebuild(edit block: Block, schedule: Schedule, edit rows: Rows) fails Unrecoverable {

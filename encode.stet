@@ -18,6 +18,8 @@ pub WrongPacketCount is Shown {
 // Returns the parities of a block of packets, which may have any lengths. The packets themselves
 // are sent as they are, as shards 0 to sources - 1, and parity j is shard sources + j.
 pub fn Code.encode(self, packets: [List<u8>]) -> List<List<u8>> fails WrongPacketCount {
+  claim never panics
+  claim terminates
   claim fails == (packets.size != @sources)
   claim if succeeds { result.size == @parities }
   claim if succeeds {
