@@ -11,6 +11,4 @@ pub proof fn same_members(a: [Int], b: [Int]) {
   require every number in a { b.has(number) }
   require every number in b { a.has(number) }
   claim a == b
-
-  same_members_sorted(a, b, (x, y) => x < y)
 }

@@ -5,7 +5,7 @@
 
 part encode
 
-import ./format { slide, slides_are_within_spread, slope, spread }
+import ./format { slide, slope, spread }
 
 pub const word_size = 8
 

@@ -2,7 +2,7 @@
 
 import lru { Lru }
 import ./block { Block, Rejected, counts_by_index }
-import ./code { Code, Count, word_size }
+import ./code { Code, word_size }
 import ./format { is_shard }
 import ./isolate { has_parity, isolate_lost, longest_by, parity_of, sizes_fit }
 import ./loss { Loss }

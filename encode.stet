@@ -2,8 +2,7 @@
 
 part of code
 
-import ./format { is_parity, cut_to_size, has_mix, starts_empty, longest_of, mixed }
-import ./words { word_of, zero_word }
+import ./format { cut_to_size, has_mix, is_parity, longest_of }
 import ./mix { mix_frame }
 import ./quad {
   Chunks, Quad, adds_chunk, adds_quad, chunk_size, max_gentle, most_chunks, quad_size, xor_chunk,
@@ -42,7 +41,6 @@ pub fn Code.encode(self, packets: [List<u8>]) -> List<List<u8>> fails WrongPacke
   for parity in gentle..@parities {
     invariant parities.size == parity
     invariant every built, bytes in parities { is_parity(packets, built, bytes) }
-    invariant every bytes in parities { bytes.size <= longest.size + @max_overhang() }
 
     parities.push(@build_parity(packets, parity, longest.size))
   }
@@ -94,15 +92,11 @@ fn Code.build_gentle(self, packets: [List<u8>], count: Count, longest: Size) -> 
     else => @mix_quads<max_gentle>(edit parities, packets)
   }
 
-  spec whole = parities
   for parity, edit bytes in parities {
     invariant every p in 0..parity {
       is_parity(packets, p, parities[p]) and parities[p].size == longest + @overhang(p)
     }
 
-    invariant every p in parity..count { parities[p] == whole[p] }
-
-    prove longest + @overhang(parity) <= @room_for(parity, chunks) by { cases parity }
     proof cut_to_size(packets, parity, bytes, longest + @overhang(parity))
 
     bytes.truncate(longest + @overhang(parity))
@@ -124,10 +118,6 @@ simd fn Code.mix_quads<n>(self, edit parities: [List<u8>], packets: [List<u8>]) 
       and has_mix(parities[parity], packets, parity, @sources)
   }
 
-  prove every parity in 0..n { has_mix(parities[parity], packets, parity, 0) } by {
-    starts_empty(parities[parity], packets, parity)
-  }
-
   var next = 0
   while next < @sources {
     invariant next >= 0 and every parity in 0..n {
@@ -138,13 +128,7 @@ simd fn Code.mix_quads<n>(self, edit parities: [List<u8>], packets: [List<u8>]) 
     quad = Quad.new(@sources, next, source => packets[source])
     chunks = quad.chunks(n)
     spec before = parities
-    prove quad.is_of(packets, next)
     prove chunks <= most
-    prove every parity in 0..n {
-      quad.offset(parity) + chunks * chunk_size <= @room_for(parity, most)
-    } by {
-      cases parity
-    }
 
     // allow(slow-guard): Checking each parity once saves checking it for every chunk.
     xor_quad<n>(edit parities, quad, chunks)
@@ -175,6 +159,8 @@ inline fn xor_quad<n>(edit parities: [List<u8>], quad: Quad, chunks: Chunks) {
 
     spec before = parities[parity]
     xor_chunk(edit parities[parity], quad.offset(parity) + at, sum)
+
+    // This is what Quad.mix hands over.
     prove every j in 0..8 { sum[j] == quad.word(parity, quad_size, at / 8 + j) }
     proof adds_chunk(quad, parities[parity], before, (old parities)[parity], parity, at, sum)
   })
@@ -187,16 +173,7 @@ simd fn Code.build_parity(self, packets: [List<u8>], parity: Count, longest: Siz
   claim is_parity(packets, parity, result)
 
   var bytes = List.filled(longest + @overhang(parity), u8(0))
-  proof starts_empty(bytes, packets, parity)
-
-  for source, packet in packets {
-    invariant every word in 0..(bytes.size + 7) / 8 {
-      word_of(bytes, word) == mixed(packets, parity, source, word)
-    }
-
-    mix_frame(edit bytes, packet, @offset(parity, source))
-  }
-
+  for source, packet in packets { mix_frame(edit bytes, packet, @offset(parity, source)) }
   bytes
 }
 

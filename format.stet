@@ -3,7 +3,7 @@
 
 part proofs/format
 
-import ./words { byte_at, same_bytes, word_has_bytes, word_of, xor_is_by_byte, zero_word }
+import ./words { word_has_bytes, word_of, xor_is_by_byte }
 
 // A packet's frame is its length and then its bytes, with zeros before and after.
 pub spec fn frame_word(packet: [u8], word: Int) -> u64 {

@@ -2,10 +2,9 @@
 
 part proofs/isolate
 
-import ./format { frame_word, mixed, slide, slides_are_within_spread, spread }
-import ./words { byte_at, keeps_other_words, same_word, word_of, words_of_slice, xor_regroups }
 import ./block { Block }
 import ./code { Code, Count, max_count, word_size }
+import ./format { frame_word, mixed, slide, spread }
 import ./mix { mix_frame }
 import ./quad {
   Chunk, Chunks, Quad, chunk_size, max_gentle, mixes_its_packets, quad_size, stays_in_span,
@@ -13,6 +12,7 @@ import ./quad {
 }
 import ./rows { Rows }
 import ./schedule { Lane, Schedule, parities_differ }
+import ./words { keeps_other_words, word_of, words_of_slice, xor_regroups }
 
 // Where quads are mixed into the workspace. An origin is where a gentle parity would start, if a
 // lane uses it, and quads change at most `span` bytes from there on.
@@ -39,10 +39,6 @@ pub fn isolate_lost(block: Block, schedule: Schedule, frame_size: Size, edit row
     lane.parity >= gentle or 0 <= 8 * slide(code.sources, lane.parity, lane.source) <= spill
   } by {
     if lane.parity < gentle { gentle_slides_are_short(code, lane, gentle) }
-  }
-
-  prove gentle == 0 or spill == 8 + 8 * (gentle / 2) * (code.sources - 1) + chunk_size by {
-    cases gentle
   }
 
   var targets = Targets {
@@ -110,8 +106,6 @@ inline fn fill_rows(
   proof parities_differ(schedule)
 
   for i, lane in schedule.lanes {
-    invariant rows.has_layout_of(old rows)
-    invariant targets.span == old targets.span
     invariant targets.are_for(block.code, schedule.lanes, i, gentle, rows.starts)
     invariant every done in 0..i {
       every word in 0..rows.words {
@@ -172,13 +166,6 @@ fn copy_stretch(block: Block, lane: Lane, offset: Size, edit row: [u8]) {
   stretch = parity_of(block, lane)[offset..].first_items(row.size)
   row.store_le64(row.size - word_size, 0)
   row[..stretch.size].copy_from(stretch)
-
-  prove every at in 0..row.size { row[at] == byte_at(parity, offset + at) }
-  prove every word in 0..row.size / 8 {
-    word_of(row, word) == word_of(parity, offset / 8 + word)
-  } by {
-    same_word(row, word, parity, offset / 8 + word)
-  }
 }
 
 simd fn mix_one_by_one(block: Block, lane: Lane, offset: Size, edit row: [u8]) {

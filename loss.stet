@@ -123,7 +123,6 @@ fn mask_of(numbers: [Count]) -> u64? {
   var mask = u64(0)
   for at, number in numbers {
     invariant every bit in 0..mask_bits { has_bit(mask, bit) == numbers[..at].has(bit) }
-    invariant every i in 0..at { numbers[i] < mask_bits }
 
     if number >= mask_bits { return none }
     mask |= u64(1) << number

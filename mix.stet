@@ -6,7 +6,7 @@
 
 import ./code { word_size }
 import ./format { frame_word }
-import ./words { byte_at, load_word, loads_word, store_word, word_of, xored_word }
+import ./words { load_word, store_word, word_of, xored_word }
 
 // XORs a packet's frame into target, starting at byte `at`, which is a whole number of words. The
 // decoder's target is only a stretch of a parity, so the frame may stick out at either end.
@@ -31,7 +31,6 @@ pub inline fn mix_frame(edit target: [u8], packet: [u8], at: Int) {
     xor_bytes(edit target[start..end], packet[start - packet_at..end - packet_at])
   }
 
-  prove every i in 0..target.size { target[i] == with_length[i] ^ byte_at(packet, i - packet_at) }
   prove every word in 0..(target.size + 7) / 8 {
     word_of(target, word) == word_of(with_length, word) ^ word_of(packet, word - at / 8 - 1)
   } by {
@@ -44,8 +43,6 @@ pub fn read_frame(frame: [u8]) -> [u8]? {
   spec size = Int(word_of(frame, 0))
   claim (result is not none) == (word_size + size <= frame.size)
   claim if result is some(packet) { packet == frame[word_size..word_size + size] }
-
-  proof if frame.size >= word_size { loads_word(frame, 0) }
 
   length = try frame.le64(0)
   if length > u64(frame.size - word_size) { return none }

@@ -2,9 +2,7 @@
 
 import ./block { Block, Rejected }
 import ./code { Code, WrongPacketCount }
-import ./decoder {
-  Decoder, Shard, Unrecoverable, are_acceptable, are_from, count_different, has_index,
-}
+import ./decoder { Decoder, Shard, Unrecoverable, count_different, has_index }
 
 // Encodes a block, and decodes the shards that have these indexes, with any decoder.
 pub fn send(
@@ -28,7 +26,6 @@ pub fn send(
   sent = packets + code.encode(packets)
   shards = arrived.map(index => Shard { index, bytes: sent[index] })
 
-  prove are_acceptable(code, shards) and are_from(code, shards, packets)
   prove count_different(code, shards) == different by {
     count_same(
       range_list(0, code.sources + code.parities),

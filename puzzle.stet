@@ -3,10 +3,10 @@
 part proofs/puzzle
 
 import ./block { Block, losses_grow }
-import ./format { frame_word, is_parity, longest_of, mixed, slide, slides_are_within_spread }
-import ./words { word_has_bytes, word_of }
+import ./format { frame_word, longest_of, mixed, slide, slides_are_within_spread }
 import ./isolate { has_parity, isolated, longest_by, sizes_fit }
 import ./schedule { Lane, Schedule, shift_of }
+import ./words { word_has_bytes, word_of }
 
 // A block whose frames are this many words long, and the schedule for its loss.
 pub spec data Puzzle { block: Block, schedule: Schedule, words: Int }
@@ -100,9 +100,6 @@ pub proof fn peels_in_turn(puzzle: Puzzle, lane: Int, word: Int, other: Int) {
   claim puzzle.peeled(lane, word, 0) == 0
   claim puzzle.peeled(lane, word, other + 1)
     == puzzle.peeled(lane, word, other) ^ puzzle.term(lane, word, other)
-
-  unfold puzzle.peeled(lane, word, 0)
-  unfold puzzle.peeled(lane, word, other + 1)
 }
 
 // Whether the schedule has a lane for each missing packet and no others, on a parity that's here.

@@ -8,8 +8,8 @@
 part proofs/quad
 
 import ./code { Count, word_size }
-import ./format { frame_word, has_mix, mixed, slide, slope }
-import ./words { byte_at, loads_copy, loads_word, store_word, word_of, word_has_bytes }
+import ./format { frame_word, has_mix, mixed, slide }
+import ./words { byte_at, store_word, word_has_bytes, word_of }
 
 pub const quad_size = 4
 pub const max_gentle = 8
@@ -76,10 +76,6 @@ pub inline fn Quad.mix<n>(self, chunks: Chunks, emit: fn(Int, Int, Chunk)) {
       has_end(ends[j], @packets[j]) and is_chunk(current[j], @packets[j], 0)
     }
 
-    invariant every j in i..quad_size {
-      ends[j].all(byte => byte == 0) and current[j].all(word => word == 0)
-    }
-
     keep_end(edit ends[i], @packets[i])
     length = [u64(@packets[i].size); chunk_words]
     xor_slid(edit current[i], length, length, chunk_at(@packets[i], ends[i], 0), 1)
@@ -137,8 +133,6 @@ inline fn keep_end(edit end: [u8; 2 * chunk_size], packet: [u8]) {
       if at < chunk_size {
         loaded_word_has_bytes(packet, packet.size - chunk_size + at / 8 * 8)
       }
-
-      prove byte_of(word_of(end, at / 8), at % 8) == end[at]
     }
   } else if packet.size > 0 {
     end[chunk_size - packet.size..chunk_size].copy_from(packet)
@@ -150,24 +144,8 @@ inline fn chunk_at(packet: [u8], end: [u8; 2 * chunk_size], at: Int) -> Chunk {
   proved require has_end(end, packet) and at >= 0 and at % word_size == 0
   claim every i in 0..chunk_words { result[i] == word_of(packet, at / 8 + i) }
 
-  if at + chunk_size <= packet.size {
-    prove every i in 0..chunk_words {
-      packet.load_le64(at + 8 * i) == word_of(packet, at / 8 + i)
-    } by {
-      loads_word(packet, at / 8 + i)
-    }
-
-    return load(packet, at)
-  }
-
-  in_end = min(at + chunk_size - packet.size, chunk_size)
-  prove every i in 0..chunk_words {
-    end.load_le64(in_end + 8 * i) == word_of(packet, at / 8 + i)
-  } by {
-    loads_copy(end, in_end + 8 * i, packet, at / 8 + i)
-  }
-
-  load(end, in_end)
+  if at + chunk_size <= packet.size { return load(packet, at) }
+  load(end, min(at + chunk_size - packet.size, chunk_size))
 }
 
 // XORs in the chunk that starts this many words before `current` does.
@@ -200,8 +178,6 @@ pub inline fn xor_chunk(edit bytes: [u8], at: Int, chunk: Chunk) {
   var sum = load(bytes, at)
   prove every i in 0..chunk_words {
     if at % word_size == 0 { sum[i] == word_of(bytes, at / 8 + i) }
-  } by {
-    loads_word(bytes, at / 8 + i)
   }
 
   for i in 0..chunk_words { sum[i] ^= chunk[i] }

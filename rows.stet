@@ -4,7 +4,7 @@
 import ./code { Code, word_size }
 import ./quad { chunk_size }
 import ./schedule { Schedule }
-import ./words { keeps_other_words, word_of, zero_word }
+import ./words { word_of }
 
 // A decoder keeps a workspace of up to this many bytes for its next block.
 const max_kept = 64 << 10
@@ -73,18 +73,7 @@ pub fn Rows.clear_margins(edit self) {
   }
 
   if @margin == 0 { return }
-  for i, start in @starts {
-    invariant @bytes.size == old @bytes.size
-    invariant every lane in 0..@starts.size {
-      every word in -@margin / 8..@words + @margin / 8 {
-        if 0 <= word < @words {
-          @word(lane, word) == (old self).word(lane, word)
-        } else {
-          lane >= i or @word(lane, word) == 0
-        }
-      }
-    }
-
+  for start in @starts {
     end = start + @words * word_size
     clear(edit @bytes, start - @margin, start)
     clear(edit @bytes, end, end + @margin)
@@ -99,9 +88,6 @@ inline fn clear(edit bytes: [u8], start: Int, end: Int) {
   }
 
   bytes[start..end].fill(0)
-
-  proof keeps_other_words(bytes, old bytes, start / 8, end / 8)
-  prove every word in start / 8..end / 8 { word_of(bytes, word) == 0 } by { zero_word(bytes, word) }
 }
 
 // One huge block shouldn't cost memory for the rest of the stream.

@@ -9,9 +9,9 @@
 
 part proofs/schedule
 
-import ./format { slope }
 import ./ascending { ascends }
 import ./code { Count, Slope, max_count, slope_of }
+import ./format { slope }
 
 // Which packets were lost, and which parities stand in for them, both in ascending order.
 pub data Pattern { lost: List<Count>, parities: List<Count> } where lost.size == parities.size

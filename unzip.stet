@@ -3,10 +3,10 @@
 part proofs/unzip
 
 import ./code { word_size }
-import ./puzzle { Puzzle, peels_in_turn }
+import ./puzzle { Puzzle }
 import ./rows { Rows }
 import ./schedule { Lane, Schedule, shift_of }
-import ./words { load_word, same_word, store_word, word_has_bytes, word_of }
+import ./words { load_word, store_word, word_of }
 
 // With more lanes than this, the number of loads matters more than waiting for a store.
 const max_burst = 4
@@ -18,7 +18,6 @@ pub fn unzip(edit rows: Rows, schedule: Schedule, puzzle: ProofOnly<Puzzle>) {
   claim rows.has_layout_of(old rows) and is_solved(rows, puzzle)
 
   board: ProofOnly<Board> = proof_only(Board { puzzle, rows })
-  proof starts_unsolved(board)
 
   // Small losses are the usual ones, so each has its own unrolled loop.
   match schedule.lanes.size {
@@ -33,11 +32,7 @@ pub fn unzip(edit rows: Rows, schedule: Schedule, puzzle: ProofOnly<Puzzle>) {
     else => unzip_many(edit rows, schedule, board)
   }
 
-  proof if schedule.lanes.size <= 1 {
-    one_lane_is_solved(puzzle, rows)
-  } else {
-    ends_solved(board, rows)
-  }
+  proof if schedule.lanes.size <= 1 { one_lane_is_solved(puzzle, rows) }
 }
 
 // The offset of the word in the writer's row that the reader uses in round 0. Each round moves it
@@ -64,10 +59,6 @@ fn unzip_few<n>(edit rows: Rows, schedule: Schedule, board: ProofOnly<Board>) {
 
     starts[reader] = schedule.lanes[reader].start
     for writer in 0..n {
-      invariant every done in 0..reader {
-        every other in 0..n { taps[done][other] == board.tap(done, other) }
-      }
-
       invariant every done in 0..writer { taps[reader][done] == board.tap(reader, done) }
 
       proof unfold board.tap(reader, writer)
@@ -102,10 +93,7 @@ fn unzip_many(edit rows: Rows, schedule: Schedule, board: ProofOnly<Board>) {
     invariant taps.size == reader * lanes.size and board.has_flat_taps(taps)
 
     for writer in 0..lanes.size {
-      invariant taps.size == reader * lanes.size + writer and board.has_flat_taps(taps)
-
       proof flat_tap_is(board, reader, writer)
-      proof unfold board.tap(reader, writer)
 
       taps.push(tap(rows, lanes, reader, writer))
     }
@@ -132,6 +120,7 @@ fn run(
   claim board.is_at(bytes, rounds, 0)
 
   for round in 0..rounds {
+    // The words of earlier rounds are solved, and the rest are still the mix.
     invariant board.is_at(bytes, round, 0)
 
     column = round * word_size
@@ -165,8 +154,6 @@ fn run(
       store_word(edit bytes, taps[first + reader] + column, word)
       proof takes_turn(board, bytes, before, round, reader)
     }
-
-    proof ends_round(board, bytes, round)
   }
 }
 
@@ -203,11 +190,7 @@ inline fn run_unrolled<n>(
     if n <= max_burst and schedule.is_burst {
       run_burst<n>(edit bytes, taps, round, words, board)
     } else {
-      for busy in round..words {
-        invariant board.is_at(bytes, busy, 0)
-
-        run_round<n>(edit bytes, taps, busy, board, _ => true)
-      }
+      for busy in round..words { run_round<n>(edit bytes, taps, busy, board, _ => true) }
     }
 
     round = words
@@ -324,8 +307,6 @@ inline fn run_burst<n>(
       store_word(edit bytes, taps[reader][reader] + column, word)
       proof takes_turn(board, bytes, before, round, reader)
     }
-
-    proof ends_round(board, bytes, round)
 
     last = words
   }

@@ -1,4 +1,4 @@
-// Bytes as little-endian words, for claims.
+// Bytes as little-endian words, which is how the claims describe parities and rows.
 
 // Word number `word` of the bytes, as if there were zeros before and after them.
 pub spec fn word_of(bytes: [u8], word: Int) -> u64 {
@@ -24,8 +24,6 @@ pub proof fn word_has_bytes(bytes: [u8], word: Int) {
   claim every i in 0..8 {
     byte_of(word_of(bytes, word), i) == byte_at(bytes, 8 * word + i)
   }
-
-  unfold word_of(bytes, word)
 }
 
 pub proof fn same_bytes(a: u64, b: u64) {
@@ -35,22 +33,6 @@ pub proof fn same_bytes(a: u64, b: u64) {
 
 pub proof fn xor_is_by_byte(a: u64, b: u64) {
   claim every i in 0..8 { byte_of(a ^ b, i) == byte_of(a, i) ^ byte_of(b, i) }
-}
-
-pub proof fn same_word(a: [u8], in_a: Int, b: [u8], in_b: Int) {
-  require every i in 0..8 { byte_at(a, 8 * in_a + i) == byte_at(b, 8 * in_b + i) }
-  claim word_of(a, in_a) == word_of(b, in_b)
-
-  word_has_bytes(a, in_a)
-  word_has_bytes(b, in_b)
-  same_bytes(word_of(a, in_a), word_of(b, in_b))
-}
-
-pub proof fn zero_word(bytes: [u8], word: Int) {
-  require every i in 0..8 { byte_at(bytes, 8 * word + i) == 0 }
-  claim word_of(bytes, word) == 0
-
-  same_word(bytes, word, [], 0)
 }
 
 pub proof fn xored_word(sum: [u8], a: [u8], word: Int, b: [u8], in_b: Int) {
@@ -67,22 +49,11 @@ pub proof fn xored_word(sum: [u8], a: [u8], word: Int, b: [u8], in_b: Int) {
   same_bytes(word_of(sum, word), word_of(a, word) ^ word_of(b, in_b))
 }
 
-pub proof fn loads_word(bytes: [u8], word: Int) {
-  require 0 <= word and 8 * word + 8 <= bytes.size
-  claim bytes.load_le64(8 * word) == word_of(bytes, word)
-
-  word_has_bytes(bytes, word)
-  loaded_word_has_bytes(bytes, 8 * word)
-  same_bytes(bytes.load_le64(8 * word), word_of(bytes, word))
-}
-
 pub inline fn load_word(bytes: [u8], at: Int) -> u64 {
   require 0 <= at <= bytes.size - 8
   claim if at % 8 == 0 { result == word_of(bytes, at / 8) }
 
-  word = bytes.load_le64(at)
-  proof if at % 8 == 0 { loads_word(bytes, at / 8) }
-  word
+  bytes.load_le64(at)
 }
 
 pub inline fn store_word(edit bytes: [u8], at: Int, value: u64) {
@@ -94,26 +65,6 @@ pub inline fn store_word(edit bytes: [u8], at: Int, value: u64) {
   }
 
   bytes.store_le64(at, value)
-
-  proof if at % 8 == 0 {
-    loads_word(bytes, at / 8)
-    prove every word in 0..bytes.size {
-      if word != at / 8 { word_of(bytes, word) == word_of(old bytes, word) }
-    } by {
-      same_word(bytes, word, old bytes, word)
-    }
-  }
-}
-
-// A load from any offset, of bytes that are a copy of another list's word.
-pub proof fn loads_copy(bytes: [u8], at: Int, other: [u8], word: Int) {
-  require 0 <= at <= bytes.size - 8
-  require every i in 0..8 { bytes[at + i] == byte_at(other, 8 * word + i) }
-  claim bytes.load_le64(at) == word_of(other, word)
-
-  word_has_bytes(other, word)
-  loaded_word_has_bytes(bytes, at)
-  same_bytes(bytes.load_le64(at), word_of(other, word))
 }
 
 pub proof fn words_of_slice(bytes: [u8], first: Int, words: Int) {
@@ -121,10 +72,6 @@ pub proof fn words_of_slice(bytes: [u8], first: Int, words: Int) {
 
   spec slice = bytes[8 * first..8 * (first + words)]
   claim every word in 0..words { word_of(slice, word) == word_of(bytes, first + word) }
-
-  prove every word in 0..words { word_of(slice, word) == word_of(bytes, first + word) } by {
-    same_word(slice, word, bytes, first + word)
-  }
 }
 
 // An edit that stays between two words leaves the other words alone.
@@ -133,12 +80,6 @@ pub proof fn keeps_other_words(bytes: [u8], was: [u8], first: Int, end: Int) {
   require every at in 0..bytes.size { 8 * first <= at < 8 * end or bytes[at] == was[at] }
   claim every word in 0..bytes.size {
     first <= word < end or word_of(bytes, word) == word_of(was, word)
-  }
-
-  prove every word in 0..bytes.size {
-    first <= word < end or word_of(bytes, word) == word_of(was, word)
-  } by {
-    same_word(bytes, word, was, word)
   }
 }
 

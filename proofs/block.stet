@@ -35,11 +35,6 @@ proof fn arrivals_grow(block: Block, fewer: Int, more: Int) {
 pub proof fn counts_by_index(block: Block) {
   claim block.shards_here()
     == range_list(0, block.code.shards()).count(index => block.shard(index) is not none)
-
-  prove every count in 0..=block.code.shards() {
-    block.slots[..count].count(slot => slot is not none)
-      == range_list(0, count).count(index => block.shard(index) is not none)
-  }
 }
 
 pub proof fn losses_grow(block: Block, fewer: Int, more: Int) {

@@ -5,16 +5,6 @@ part of format
 pub proof fn slides_are_within_spread(sources: Int, parity: Int, source: Int) {
   require 0 <= source < sources
   claim 0 <= slide(sources, parity, source) <= spread(sources, parity)
-
-  unfold slide(sources, parity, source)
-  unfold spread(sources, parity)
-}
-
-pub proof fn starts_empty(bytes: [u8], packets: [[u8]], parity: Int) {
-  require bytes.all(byte => byte == 0)
-  claim has_mix(bytes, packets, parity, 0)
-
-  prove every word in 0..bytes.size { word_of(bytes, word) == 0 } by { zero_word(bytes, word) }
 }
 
 // Past a parity's end, the mix is all zeros.
@@ -43,14 +33,10 @@ pub proof fn cut_to_size(packets: [[u8]], parity: Int, bytes: [u8], size: Int) {
   prove every word in 0..(size + 7) / 8 {
     word_of(bytes[..size], word) == word_of(bytes, word)
   } by {
-    word_has_bytes(bytes, word)
-    word_has_bytes(bytes[..size], word)
     prove every i in 0..8 {
       byte_of(word_of(bytes[..size], word), i) == byte_of(word_of(bytes, word), i)
     } by {
       if 8 * word + i >= size { mix_ends(packets, parity, packets.size, word, i) }
     }
-
-    same_bytes(word_of(bytes[..size], word), word_of(bytes, word))
   }
 }

@@ -130,7 +130,6 @@ proof fn chunk_joins_quad(
     }
   } by {
     unfold targets.leave_to(parity, word)
-    cases parity == turn
   }
 }
 
@@ -201,19 +200,12 @@ proof fn row_is_left_alone(
   require 0 <= lane < lanes.size and 0 <= word < rows.words
 
   claim targets.leave_to(lanes[lane].parity, rows.starts[lane] / 8 + word)
-
-  unfold targets.leave_to(lanes[lane].parity, rows.starts[lane] / 8 + word)
 }
 
 // The last gentle parity is the longest, so its overhang is room enough for any of them.
 proof fn gentle_slides_are_short(code: Code, lane: Lane, gentle: Int) {
   require lane.parity < gentle <= max_gentle and lane.source < code.sources
   claim 0 <= slide(code.sources, lane.parity, lane.source) <= spread(code.sources, gentle - 1)
-
-  slides_are_within_spread(code.sources, lane.parity, lane.source)
-  unfold spread(code.sources, lane.parity)
-  unfold spread(code.sources, gentle - 1)
-  cases lane.parity, gentle
 }
 
 proof fn frame_joins_mix(
@@ -243,7 +235,6 @@ proof fn frame_joins_mix(
   } by {
     earlier = mixed(packets, parity, source, first + word)
     added = frame_word(packets[source], word - at)
-    prove mixed(packets, parity, source + 1, first + word) == earlier ^ added
     xor_regroups(word_of(was, word), earlier, added)
   }
 }

@@ -16,10 +16,6 @@ proof fn the_rest_come_first(all: u64, last: u64, count: Int) {
   require 0 <= count <= bits_of(all).size and bits_of(last) == bits_of(all)[count..]
   claim bits_of(all ^ last) == bits_of(all)[..count]
 
-  prove every bit in 0..mask_bits {
-    has_bit(all ^ last, bit) == (has_bit(all, bit) != has_bit(last, bit))
-  }
-
   same_members(bits_of(all ^ last), bits_of(all)[..count])
 }
 

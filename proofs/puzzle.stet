@@ -9,12 +9,9 @@ pub proof fn intact_block_is_solved(block: Block, schedule: Schedule, packets: [
   claim puzzle.has_answer()
   claim every i, lane in schedule.lanes { puzzle.packet(i) == packets[lane.source] }
 
-  prove every lane in schedule.lanes { longest_by(block, lane) == longest_of(packets) } by {
-    parity_is_intact(block, packets, lane)
-  }
+  prove every lane in schedule.lanes { longest_by(block, lane) == longest_of(packets) }
 
   prove longest_in(block, schedule) == longest_of(packets)
-  prove sizes_fit(block, schedule.lanes, longest_of(packets))
   prove every i, lane in schedule.lanes {
     puzzle.packet(i) == packets[lane.source] and Int(puzzle.solved(i, 0)) <= longest_of(packets)
   } by {
@@ -27,11 +24,6 @@ spec fn Puzzle.is_from(self, packets: [List<u8>]) -> Bool {
   is_for(@schedule, @block)
     and @block.is_from(packets)
     and @words == (8 + longest_of(packets) + 7) / 8
-}
-
-proof fn parity_is_intact(block: Block, packets: [List<u8>], lane: Lane) {
-  require block.is_from(packets) and has_parity(block, lane)
-  claim is_parity(packets, lane.parity, block.contents(packets.size + lane.parity))
 }
 
 proof fn packet_is_solved(puzzle: Puzzle, packets: [List<u8>], lane: Int) {
@@ -113,13 +105,8 @@ proof fn mix_is_of_lost_packets(puzzle: Puzzle, packets: [List<u8>], lane: Int, 
   claim puzzle.mix(lane, word) == lost_mix(packets, lanes, lane, word, lanes.size)
 
   parity = lanes[lane].parity
-  at = slide(packets.size, parity, lanes[lane].source) + word
-  parity_is_intact(puzzle.block, packets, lanes[lane])
   slides_are_within_spread(packets.size, parity, lanes[lane].source)
-  prove word_of(puzzle.block.contents(packets.size + parity), at)
-    == mixed(packets, parity, packets.size, at)
   arrivals_cancel(puzzle, packets, lane, word, packets.size)
-  unfold puzzle.mix(lane, word)
 }
 
 // Among the first `count` packets, those that arrived are in both mixes, which leaves the lost
@@ -147,20 +134,12 @@ proof fn arrivals_cancel(puzzle: Puzzle, packets: [List<u8>], lane: Int, word: I
     here = mixed(block.packets_here(), parity, source, at)
     frame = frame_word(packets[source], at - slide(packets.size, parity, source))
     arrivals_cancel(puzzle, packets, lane, word, source)
-    prove mixed(packets, parity, count, at) == sent ^ frame
     if block.shard(source) is none {
-      prove block.missing(count).size == lost + 1 and block.missing(count)[lost] == source
-      prove block.lost()[lost] == source
-      prove lanes[lost].source == source
       shift_is_difference_of_slides(packets.size, lanes[lane], lanes[lost])
       prove mixed(block.packets_here(), parity, count, at) == here
-      prove lost_mix(packets, lanes, lane, word, lost + 1)
-        == lost_mix(packets, lanes, lane, word, lost) ^ frame
       xor_swaps(sent, frame, here)
     } else {
-      prove block.missing(count).size == lost
       prove block.packets_here()[source] == packets[source]
-      prove mixed(block.packets_here(), parity, count, at) == here ^ frame
       xor_cancels(sent, frame, here)
     }
   }
@@ -169,10 +148,6 @@ proof fn arrivals_cancel(puzzle: Puzzle, packets: [List<u8>], lane: Int, word: I
 proof fn shift_is_difference_of_slides(sources: Int, reader: Lane, writer: Lane) {
   claim shift_of(reader, writer)
     == slide(sources, reader.parity, reader.source) - slide(sources, reader.parity, writer.source)
-
-  unfold shift_of(reader, writer)
-  unfold slide(sources, reader.parity, reader.source)
-  unfold slide(sources, reader.parity, writer.source)
 }
 
 proof fn xor_cancels(a: u64, b: u64, c: u64) {

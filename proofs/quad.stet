@@ -44,7 +44,6 @@ pub proof fn mixes_its_packets(
       ^ if 0 <= at < chunks * 8 { quad.word(parity, quad_size, at) } else { 0 }
 
   first_packets(quad, packets, next, parity, quad_size, word)
-  if not (0 <= at < chunks * 8) { nothing_outside(quad, n, chunks, parity, quad_size, at) }
 }
 
 proof fn first_packets(quad: Quad, packets: [[u8]], next: Int, parity: Int, count: Int, word: Int) {
@@ -57,11 +56,8 @@ proof fn first_packets(quad: Quad, packets: [[u8]], next: Int, parity: Int, coun
     lags_as_it_slides(quad, parity, count - 1)
     at = word - quad.offset(parity) / 8
     frame = frame_word(quad.packets[count - 1], at - lag(parity, count - 1))
-    prove quad.word(parity, count, at) == quad.word(parity, count - 1, at) ^ frame
     prove mixed(packets, parity, max(next, quad.before + count), word)
-        == mixed(packets, parity, max(next, quad.before + count - 1), word) ^ frame by {
-      cases quad.before + count > next
-    }
+      == mixed(packets, parity, max(next, quad.before + count - 1), word) ^ frame
   }
 }
 
@@ -71,20 +67,6 @@ proof fn lags_as_it_slides(quad: Quad, parity: Int, packet: Int) {
   spec sources = quad.before + quad_size + quad.after
   claim slide(sources, parity, quad.before + packet)
     == quad.offset(parity) / 8 + lag(parity, packet)
-
-  unfold slide(sources, parity, quad.before + packet)
-  cases parity
-}
-
-proof fn nothing_outside(quad: Quad, n: Int, chunks: Int, parity: Int, count: Int, word: Int) {
-  require quad.fits_in(chunks, n) and 0 <= parity < n <= max_gentle and 0 <= count <= quad_size
-  require word < 0 or word >= chunks * 8
-  claim quad.word(parity, count, word) == 0
-
-  if count > 0 {
-    nothing_outside(quad, n, chunks, parity, count - 1, word)
-    prove 0 <= lag(parity, count - 1) <= n / 2 * 3 by { cases parity }
-  }
 }
 
 pub proof fn adds_quad(
@@ -103,7 +85,6 @@ pub proof fn adds_quad(
   spec count = min(next + quad_size, packets.size)
   claim bytes.size == was.size and has_mix(bytes, packets, parity, count)
 
-  unfold quad.is_added(bytes, was, parity, chunks * 8)
   prove every word in 0..(bytes.size + 7) / 8 {
     word_of(bytes, word) == mixed(packets, parity, count, word)
   } by {
@@ -119,17 +100,4 @@ pub proof fn stays_in_span(quad: Quad, packets: [[u8]], next: Int, n: Int, chunk
   }
 
   claim every parity in 0..n { quad.offset(parity) + chunks * chunk_size <= span }
-
-  prove 8 + packets[0].size + 8 * (n / 2) * (packets.size - 1) + chunk_size <= span
-  prove every i in 0..quad_size {
-    8 + quad.packets[i].size + 8 * (n / 2) * (packets.size - 1) + chunk_size <= span
-  }
-
-  prove every parity in 0..n {
-    quad.offset(parity) <= 8 * (n / 2) * (packets.size - quad_size)
-  } by {
-    cases parity, n
-  }
-
-  cases n
 }

@@ -30,7 +30,6 @@ proof fn between(lanes: [Lane], earlier: Int, later: Int) {
   prove follows(lanes[later - 1], lanes[later])
 
   unfold shift_of(lanes[later], lanes[later - 1])
-  unfold shift_of(lanes[later], lanes[earlier])
   unfold shift_of(lanes[earlier], lanes[later])
   unfold shift_of(lanes[later - 1], lanes[earlier])
   unfold shift_of(lanes[earlier], lanes[later - 1])
@@ -52,8 +51,6 @@ proof fn ends_are_furthest(lanes: [Lane], reach: Int) {
     every i in 0..lanes.size { -reach <= shift_of(reader, lanes[i]) <= reach }
   } by {
     last = lanes.size - 1
-    if i > 0 { between(lanes, 0, i) }
-    if i < last { between(lanes, i, last) }
     shift_is_between(reader, lanes[0], lanes[i], lanes[last])
   }
 }
@@ -62,10 +59,6 @@ proof fn shift_is_between(reader: Lane, first: Lane, middle: Lane, last: Lane) {
   require first.source <= middle.source <= last.source
   claim shift_of(reader, first) <= shift_of(reader, middle) <= shift_of(reader, last)
     or shift_of(reader, first) >= shift_of(reader, middle) >= shift_of(reader, last)
-
-  unfold shift_of(reader, first)
-  unfold shift_of(reader, middle)
-  unfold shift_of(reader, last)
 }
 
 proof fn a_burst_uses_last_round(lanes: [Lane]) {
@@ -76,29 +69,11 @@ proof fn a_burst_uses_last_round(lanes: [Lane]) {
   }
 
   claim uses_last_round(lanes)
-
-  prove every i in 1..lanes.size {
-    ready_in(lanes[i - 1], lanes[i]) == lanes[i - 1].start - 1
-      and lanes[i].start == lanes[i - 1].start + slope(lanes[i].parity)
-  } by {
-    unfold shift_of(lanes[i - 1], lanes[i])
-    unfold shift_of(lanes[i], lanes[i - 1])
-  }
-
-  prove every i in 2..lanes.size { ready_in(lanes[i], lanes[i - 2]) == lanes[i].start - 1 } by {
-    unfold shift_of(lanes[i], lanes[i - 2])
-  }
 }
 
 pub proof fn parities_differ(schedule: Schedule) {
   spec lanes = schedule.lanes
   claim every later in 0..lanes.size {
     every earlier in 0..later { lanes[earlier].parity != lanes[later].parity }
-  }
-
-  prove every later in 0..lanes.size {
-    every earlier in 0..later { lanes[earlier].parity != lanes[later].parity }
-  } by {
-    between(lanes, earlier, later)
   }
 }

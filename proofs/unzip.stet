@@ -118,32 +118,9 @@ spec fn Board.is_at(self, bytes: [u8], round: Int, turn: Int) -> Bool {
   }
 }
 
-proof fn starts_unsolved(board: Board) {
-  require board.rows.has_clear_margins() and has_mixes(board.rows, board.puzzle)
-  claim board.is_at(board.rows.bytes, 0, 0)
-
-  unfold board.is_at(board.rows.bytes, 0, 0)
-}
-
-proof fn ends_solved(board: Board, rows: Rows) {
-  spec rounds = board.puzzle.schedule.last_start + board.puzzle.words
-
-  require rows.has_layout_of(board.rows) and board.is_at(rows.bytes, rounds, 0)
-
-  claim is_solved(rows, board.puzzle)
-
-  unfold board.is_at(rows.bytes, rounds, 0)
-}
-
 proof fn one_lane_is_solved(puzzle: Puzzle, rows: Rows) {
   require puzzle.schedule.lanes.size <= 1 and rows.words == puzzle.words and has_mixes(rows, puzzle)
   claim is_solved(rows, puzzle)
-
-  prove every lane in 0..rows.starts.size {
-    every word in 0..rows.words { rows.word(lane, word) == puzzle.solved(lane, word) }
-  } by {
-    peels_in_turn(puzzle, lane, word, 0)
-  }
 }
 
 // A tap has the term that its reader needs.
@@ -168,21 +145,12 @@ proof fn adds_next_term(board: Board, round: Int, reader: Int, writer: Int) {
   require board.is_busy(reader, round) and 0 <= writer < board.lanes().size
   claim board.sum(reader, round, writer + 1)
     == board.sum(reader, round, writer) ^ board.term(reader, round, writer)
-
-  unfold board.term(reader, round, writer)
-  unfold board.sum(reader, round, writer)
-  unfold board.sum(reader, round, writer + 1)
-  peels_in_turn(board.puzzle, reader, board.word(reader, round), writer)
 }
 
 proof fn sums_its_terms(board: Board, round: Int, reader: Int) {
   require board.is_busy(reader, round)
   claim board.sum(reader, round, 0) == 0
   claim board.sum(reader, round, board.lanes().size) == board.recovered(reader, round)
-
-  unfold board.sum(reader, round, 0)
-  unfold board.sum(reader, round, board.lanes().size)
-  peels_in_turn(board.puzzle, reader, board.word(reader, round), 0)
 }
 
 // These are the terms that the unrolled loops keep in registers.
@@ -193,10 +161,6 @@ proof fn newest_terms(board: Board, round: Int, reader: Int) {
     board.term(reader, round, reader + 1) == board.recovered(reader + 1, round - 1)
       and board.term(reader, round, reader - 2) == board.recovered(reader - 2, round - 1)
   }
-
-  unfold board.term(reader, round, reader - 1)
-  unfold board.term(reader, round, reader + 1)
-  unfold board.term(reader, round, reader - 2)
 }
 
 proof fn registers_have_the_rest(board: Board, round: Int, reader: Int) {
@@ -215,13 +179,9 @@ proof fn registers_have_the_rest(board: Board, round: Int, reader: Int) {
         ^ previous
   }
 
-  sums_its_terms(board, round, reader)
   newest_terms(board, round, reader)
   skips_its_neighbors(board, round, reader, 1, count)
   skips_its_neighbors(board, round, reader, 2, count)
-  next = board.skipped(reader, round, reader + 1, count)
-  prove board.skipped(reader, round, reader - 1, count) == previous
-  xor_takes_any_order(board.loaded(reader, round, 1, count), 0, next, 0, previous)
 }
 
 proof fn skips_its_neighbors(board: Board, round: Int, reader: Int, behind: Int, count: Int) {
@@ -232,7 +192,6 @@ proof fn skips_its_neighbors(board: Board, round: Int, reader: Int, behind: Int,
       ^ board.skipped(reader, round, reader + 1, count)
       ^ board.skipped(reader, round, reader - 1, count)
 
-  sums_its_terms(board, round, reader)
   if count > 0 {
     writer = count - 1
     skips_its_neighbors(board, round, reader, behind, writer)
@@ -244,7 +203,6 @@ proof fn skips_its_neighbors(board: Board, round: Int, reader: Int, behind: Int,
       board.skipped(reader, round, reader - 1, writer),
       board.term(reader, round, writer),
     )
-    cases writer == reader - 2, writer == reader - 1, writer == reader + 1, behind
   }
 }
 
@@ -262,13 +220,7 @@ proof fn has_last_round(board: Board, bytes: [u8], round: Int, lane: Int) {
   claim board.tap(lane, lane) + 8 * (round - 1) >= 0
   claim word_of(bytes, board.tap(lane, lane) / 8 + round - 1) == board.recovered(lane, round - 1)
 
-  lanes = board.lanes()
-  prove shift_of(lanes[0], lanes[1]) + shift_of(lanes[1], lanes[0]) == -1
   prove board.margin() >= 1
-  unfold board.is_at(bytes, round, 0)
-  unfold board.tap(lane, lane)
-  word = board.word(lane, round - 1)
-  prove word_of(bytes, board.rows.starts[lane] / 8 + word) == board.cell(lane, word, round, 0)
 }
 
 proof fn takes_turn(board: Board, bytes: [u8], before: [u8], round: Int, reader: Int) {
@@ -284,37 +236,16 @@ proof fn takes_turn(board: Board, bytes: [u8], before: [u8], round: Int, reader:
   }
 
   claim board.is_at(bytes, round, reader + 1)
-
-  unfold board.is_at(before, round, reader)
-  unfold board.is_at(bytes, round, reader + 1)
-  unfold board.tap(reader, reader)
-  prove every lane in 0..board.lanes().size {
-    every word in -board.margin()..board.puzzle.words + board.margin() {
-      word_of(bytes, board.rows.starts[lane] / 8 + word)
-        == board.cell(lane, word, round, reader + 1)
-    }
-  } by {
-    at = board.rows.starts[lane] / 8 + word
-    prove 0 <= at < bytes.size
-    prove (at == stored) == (lane == reader and word == board.word(reader, round))
-    prove word_of(before, at) == board.cell(lane, word, round, reader)
-  }
 }
 
 proof fn skips_turn(board: Board, bytes: [u8], round: Int, reader: Int) {
   require board.is_at(bytes, round, reader) and not board.is_busy(reader, round)
   claim board.is_at(bytes, round, reader + 1)
-
-  unfold board.is_at(bytes, round, reader)
-  unfold board.is_at(bytes, round, reader + 1)
 }
 
 proof fn ends_round(board: Board, bytes: [u8], round: Int) {
   require board.is_at(bytes, round, board.lanes().size)
   claim board.is_at(bytes, round + 1, 0)
-
-  unfold board.is_at(bytes, round, board.lanes().size)
-  unfold board.is_at(bytes, round + 1, 0)
 }
 
 proof fn flat_tap_is(board: Board, reader: Int, writer: Int) {
@@ -324,9 +255,6 @@ proof fn flat_tap_is(board: Board, reader: Int, writer: Int) {
 
   claim 0 <= reader * count + writer < count * count
   claim board.flat_tap(reader * count + writer) == board.tap(reader, writer)
-
-  prove (reader * count + writer) / count == reader and (reader * count + writer) % count == writer
-  unfold board.flat_tap(reader * count + writer)
 }
 
 pub proof fn row_has_packet(rows: Rows, puzzle: Puzzle, lane: Int, frame_size: Int) {
@@ -340,11 +268,4 @@ pub proof fn row_has_packet(rows: Rows, puzzle: Puzzle, lane: Int, frame_size: I
   claim if 8 + size <= frame_size { frame[8..8 + size] == puzzle.packet(lane) }
 
   prove rows.word(lane, 0) == puzzle.solved(lane, 0)
-  same_word(frame, 0, rows.bytes, start / 8)
-  prove every at in 0..min(size, frame_size - 8) { frame[8 + at] == puzzle.packet(lane)[at] } by {
-    word = 1 + at / 8
-    prove rows.word(lane, word) == puzzle.solved(lane, word)
-    word_has_bytes(rows.bytes, start / 8 + word)
-    prove byte_of(rows.word(lane, word), at % 8) == rows.bytes[start + 8 + at]
-  }
 }
