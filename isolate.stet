@@ -243,6 +243,10 @@ inline fn xor_quad<n>(edit bytes: [u8], targets: Targets, quad: Quad, chunks: Ch
   quad.mix<n>(chunks, (parity, at, sum) => {
     invariant targets.have_quad(bytes, old bytes, quad, at / 8, parity)
 
+    // The quad's chunks were checked against the workspace as a whole.
+    prove 0 <= parity < n and 0 <= at and at + chunk_size <= chunks * chunk_size
+    prove targets.origins[parity] + quad.offset(parity) + chunks * chunk_size <= bytes.size
+
     spec before = bytes
     if parity == n - 1 or targets.in_use[parity] {
       xor_chunk(edit bytes, targets.origins[parity] + quad.offset(parity) + at, sum)
