@@ -55,6 +55,8 @@ pub fn Block.add(edit self, index: Int, take bytes: List<u8>) fails Rejected {
 
 // Returns a shard if it's here, so a packet can be played before its block is complete.
 pub fn Block.shard(self, index: Int) -> read List<u8>? {
+  claim never panics
+
   slot = try @slots.get(index)
   try slot
 }
@@ -74,6 +76,7 @@ internal inline fn Block.bytes_of(self, index: Size) -> [u8] {
 
 // How many more shards it takes to have all the packets. Any that aren't here yet will do.
 pub fn Block.needed(self) -> Size {
+  claim never panics
   claim result == max(0, @code.sources - @shards_here())
 
   max(0, @code.sources - @held)

@@ -28,6 +28,7 @@ pub InvalidCode is Shown {
 }
 
 pub fn Code.new(sources: Int, parities: Int) -> Code fails InvalidCode {
+  claim never panics
   claim succeeds == (1 <= sources <= max_count and 0 <= parities <= max_count)
   claim if succeeds { result.sources == sources and result.parities == parities }
 
@@ -43,6 +44,7 @@ pub fn Code.shards(self) -> Size { @sources + @parities }
 
 // The most bytes by which any parity is longer than its block's longest packet.
 pub fn Code.max_overhang(self) -> Size {
+  claim never panics
   claim result == 8 * (1 + (@parities / 2) * (@sources - 1))
 
   if @parities == 0 { word_size } else { @overhang(@parities - 1) }

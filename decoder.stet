@@ -48,6 +48,8 @@ pub Unrecoverable is Shown {
 
 // The decoder remembers the schedules of the loss patterns that it has seen most recently.
 pub fn Decoder.new(max_schedules: MaxSchedules = 256) -> Decoder {
+  claim never panics
+
   Decoder { schedules: Lru.new(max_entries: max_schedules, max_weight: 0), rows: Rows.new() }
 }
 

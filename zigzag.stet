@@ -6,8 +6,6 @@
 
 pub module
 
-must only panic explicitly
-
 import ./block
 import ./code
 import ./decoder

@@ -4,8 +4,8 @@
 part of unzip
 
 // A puzzle, and the rows as they were laid out for it.
-spec data Board { puzzle: Puzzle, rows: Rows }
-  where rows.words == puzzle.words and rows.is_laid_out(puzzle.schedule)
+spec type Board { puzzle: Puzzle, rows: Rows }
+  claim @rows.words == @puzzle.words and @rows.is_laid_out(@puzzle.schedule)
 
 spec fn Board.lanes(self) -> [Lane] { @puzzle.schedule.lanes }
 
