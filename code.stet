@@ -40,7 +40,11 @@ pub fn Code.new(sources: Int, parities: Int) -> Code fails InvalidCode {
 }
 
 // The number of shards in a block. The sources are numbered from 0, and the parities follow them.
-pub fn Code.shards(self) -> Size { @sources + @parities }
+pub fn Code.shards(self) -> Size {
+  claim result == @sources + @parities
+
+  @sources + @parities
+}
 
 // The most bytes by which any parity is longer than its block's longest packet.
 pub fn Code.max_overhang(self) -> Size {
