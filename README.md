@@ -69,15 +69,31 @@ bench/main.stet times single calls. These are with AVX-512, and packets of 1,316
 Most of the work is sliding packets into parities, or out of them again. quad.stet does that for four packets and the first eight parities at once. Further parities, and blocks of fewer than four packets or of very short ones, go a packet at a time through mix.stet, which is slower.
 
 ## What's proved
-These hold for every call that returns or fails.
-- `encode` returns m parities whenever it's given k packets, and none of them is longer than the longest packet by more than the bound.
+These hold for every code and every input. They're about the code that runs, with its quads and unrolled loops.
+- **Any k different shards give back the packets,** byte for byte and at their lengths, in any order and with any repeats. So intact shards are never called damaged. That's proved for `repair`, for `decode`, and in proved.stet for `encode` followed by `decode`.
+- `encode` returns m parities whenever it's given k packets. They're exactly the ones in "The format", which format.stet states for the proofs, and none is longer than the longest packet by more than the bound.
 - A shard that arrived is never rewritten, by `add` or by `repair`, and `decode` returns each packet that arrived as it was. A failed `add` or `repair` leaves the block unchanged.
-- `repair` fails with `:too_few(n)` exactly when the block has n fewer different shards than k, and `needed` gives the same n. If `repair` succeeds, the block has a packet in every place.
-- For every loss pattern, the schedule's order never needs a word before that word has been recovered.
-- A remembered schedule is the same as one that's worked out afresh for its loss pattern, and has a lane for every packet that's missing. Choosing the pattern's parities is only tested.
+- `add` and `decode` refuse a shard exactly when its index is outside the code, or it's a repeat with other bytes.
+- `repair` fails with `:too_few(n)` exactly when it has n fewer different shards than k, and so does `decode` if it refuses none of them. `needed` gives the same n.
+- **What a decoder did before never affects a repair.** Any two decoders repair a block to the same bytes or fail in the same way, even if its shards are damaged. So neither a remembered schedule nor the old bytes in the workspace can show in a packet.
+- `repair` rebuilds the missing packets and nothing else, from the lowest parities that arrived. If a packet is missing and there are enough shards, it fails with `:damaged` exactly when the sizes of those parities and the packets don't fit together, or a rebuilt length is too long for them.
+- **No shard can make a call panic or run forever,** whatever its index, size or bytes. Nor can any packets that are given to `encode`.
+- Between blocks, a decoder's workspace is at most 64 KiB, after a failed repair as well as a good one.
+
+### Where the proofs stop
+- Running out of memory isn't covered, and nor is how long a call takes. Nothing limits a shard's size, so your transport has to.
+- `repair` and `decode` are allowed two panics: if a workspace would be over 2^48 bytes, and after 2^56 schedules.
+- The 64 KiB is the size of the workspace's two lists. It leaves out their spare capacity, the allocator's rounding, and the remembered schedules.
+- Damage that leaves the sizes and lengths possible gives wrong packets. `decode` gets those from `repair`, but has no claim of its own on which they are.
+- What a block holds is stated in terms of `block.shard`, so its two lines are part of the claims. The standard library's claims, such as those of its LRU cache, are assumed.
+
+`stet add` reports some guards and calls of `panic`. They stay in the program as checks at run time, and its count ignores the claims, which rule out all but the two above. A release of your program proves some of the package's claims again, which takes about 20 seconds on four cores.
+
+The lemmas are in proofs/. puzzle.stet defines what unzipping makes of any block, and proofs/puzzle.stet shows that for intact shards it's the packets that were sent.
 
 ## What's only tested
-- **That the rebuilt packets are the right ones,** and that intact shards are never called damaged. The tests try every set of shards of every code up to 6 + 6, generated blocks up to 80 + 14, and up to 12 losses from 40 packets. They compare the encoder and the decoder with plain versions, on damaged shards too. test/large.stet adds 16 MiB packets, a million packets, 256 losses at once, and one huge packet among tiny ones.
-- That `decode` passes on the same count of missing shards as `repair`.
-- That junk shards don't cause a panic. The indexes and sums that aren't proved safe are checked at run time.
-- That recurring patterns reuse their schedules, and that what one block leaves in the decoder's workspace doesn't affect the next.
+- That recurring patterns reuse their schedules, and that a full decoder forgets the one that it has gone longest without seeing.
+- Which of `:no_such_shard` and `:conflicting` a refused shard gets, and the words of each failure.
+- That format.stet means what "The format" says. The encoder is compared with parities that were worked by hand, and with a plain version.
+
+The tests also check the proved rules on real runs. They try every set of shards of every code up to 6 + 6. They compare the encoder and the decoder with plain versions, on generated blocks up to 80 + 14, and on junk and wrong sizes up to 80 + 80. test/large.stet adds 16 MiB packets, a million packets, 256 losses at once, and one huge packet among tiny ones. test/import.sh runs the example above from another project.
