@@ -30,6 +30,18 @@ test "a packet that's too long for the parities is noticed" {
   expect_damaged(shards, [0, 1, 3])
 }
 
+test "a longest packet that's cut short is noticed" {
+  var shards = sample_shards()
+  shards[1].truncate(29)
+  expect_damaged(shards, each([0, 1, 3], [1, 2, 4], [1, 3, 4]))
+}
+
+test "a parity from a block of longer packets is noticed" {
+  var shards = sample_shards()
+  shards[3] = shards_of(Code.new(3, 3), packets_of([33, 40, 25], seed: 2))[3]
+  expect_damaged(shards, [0, 1, 3])
+}
+
 test "an impossible length leaves even the other lost packets out" {
   var shards = sample_shards()
 
