@@ -5,7 +5,7 @@ part proofs/block
 
 import ./ascending { ascends }
 import ./code { Code }
-import ./format { is_shard }
+import ./format { is_shard, parity_size }
 
 pub type Block { pub readonly code: Code, slots: List<List<u8>?>, held: Size }
   where slots.size == code.sources + code.parities
@@ -114,6 +114,11 @@ pub spec fn Block.is_from(self, packets: [List<u8>]) -> Bool {
 
 pub spec fn Block.has_all(self, packets: [List<u8>]) -> Bool {
   every source, packet in packets { @shard(source) == some(packet) }
+}
+
+// Whether a sender of the block's packets would have made this parity the size that it is here.
+pub spec fn Block.has_size_right(self, parity: Int) -> Bool {
+  @contents(@code.sources + parity).size == parity_size(@packets_here(), parity)
 }
 
 // The indexes of the missing packets, in order.

@@ -132,6 +132,13 @@ pub fn Decoder.repair(edit self, edit block: Block) fails Unrecoverable {
     if lacking <= 0 and (old block).is_from(packets) { succeeds and block.has_all(packets) }
   }
 
+  // No packets come back that the sizes of the parities in use rule out.
+  claim if succeeds {
+    every parity in (old block).parities_here().first_items((old block).lost().size) {
+      block.has_size_right(parity)
+    }
+  }
+
   // The answer depends on the block alone, and not on anything that the decoder holds.
   claim if lacking <= 0 {
     if Loss.of(old block) is some(loss) {

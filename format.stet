@@ -46,10 +46,13 @@ pub spec fn longest_of(packets: [[u8]]) -> Int {
   max(longest_of(packets[..packets.size - 1]), packets[packets.size - 1].size)
 }
 
+pub spec fn parity_size(packets: [[u8]], parity: Int) -> Int {
+  8 + longest_of(packets) + 8 * spread(packets.size, parity)
+}
+
 // Whether the bytes are this parity of these packets.
 pub spec fn is_parity(packets: [[u8]], parity: Int, bytes: [u8]) -> Bool {
-  bytes.size == 8 + longest_of(packets) + 8 * spread(packets.size, parity)
-    and has_mix(bytes, packets, parity, packets.size)
+  bytes.size == parity_size(packets, parity) and has_mix(bytes, packets, parity, packets.size)
 }
 
 pub spec fn has_mix(bytes: [u8], packets: [[u8]], parity: Int, count: Int) -> Bool {
