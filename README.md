@@ -76,7 +76,7 @@ These hold for every code and every input. They're about the code that runs, wit
 - `add` and `decode` refuse a shard exactly when its index is outside the code, or it's a repeat with other bytes.
 - `repair` fails with `:too_few(n)` exactly when it has n fewer different shards than k, and so does `decode` if it refuses none of them. `needed` gives the same n.
 - **What a decoder did before never affects a repair.** Any two decoders repair a block to the same bytes or fail in the same way, even if its shards are damaged. So neither a remembered schedule nor the old bytes in the workspace can show in a packet.
-- `repair` rebuilds the missing packets and nothing else, from the lowest parities that arrived. If a packet is missing and there are enough shards, it fails with `:damaged` exactly when the sizes of those parities and the packets don't fit together, or a rebuilt length is too long for them.
+- `repair` rebuilds the missing packets and nothing else, from the lowest parities that arrived. If a packet is missing and there are enough shards, it fails with `:damaged` exactly when those parities' sizes disagree on the length of the longest packet, or the longest packet, arrived or rebuilt, has another length. So each parity that a repair used is the size that `encode` would make it for the packets that come back.
 - **No shard can make a call panic or run forever,** whatever its index, size or bytes. Nor can any packets that are given to `encode`.
 - Between blocks, a decoder's workspace is at most 64 KiB, after a failed repair as well as a good one.
 

@@ -7,7 +7,7 @@ import ./format { is_shard }
 import ./isolate { has_parity, isolate_lost, longest_by, parity_of, sizes_fit }
 import ./loss { Loss }
 import ./mix { read_frame }
-import ./puzzle { Puzzle, intact_block_is_solved, is_for }
+import ./puzzle { Puzzle, answer_fits_its_parities, intact_block_is_solved, is_for }
 import ./rows { Rows, out_of_memory }
 import ./schedule { Lane, Schedule }
 import ./unzip { row_has_packet, unzip }
@@ -184,6 +184,10 @@ fn rebuild(edit block: Block, schedule: Schedule, edit rows: Rows) fails Unrecov
   claim if puzzle.has_answer() { succeeds and puzzle.is_answer(block) } else { fails :damaged }
   claim block.keeps_all_of(old block)
   claim if fails { identical(block, old block) }
+  claim if succeeds {
+    every lane in schedule.lanes { block.has_size_right(lane.parity) }
+  }
+
   claim every packets: List<List<u8>> {
     if (old block).is_from(packets) { succeeds and block.has_all(packets) }
   }
@@ -197,17 +201,24 @@ fn rebuild(edit block: Block, schedule: Schedule, edit rows: Rows) fails Unrecov
     intact_block_is_solved(block, schedule, packets)
   }
 
-  frame_size = word_size + longest_packet(block, schedule.lanes)
+  longest = longest_packet(block, schedule.lanes)
+  frame_size = word_size + longest
   isolate_lost(block, schedule, frame_size, edit rows)
   unzip(edit rows, schedule, proof_only(puzzle))
 
+  // One of the packets has to be as long as the parities say, whether it arrived or was rebuilt.
+  var has_longest = any source in 0..block.code.sources { block.bytes_of(source).size == longest }
   for i in 0..schedule.lanes.size {
     invariant every checked in 0..i { word_size + Int(puzzle.solved(checked, 0)) <= frame_size }
+    invariant has_longest == puzzle.has_length(longest, i)
 
     proof row_has_packet(rows, puzzle, i, frame_size)
 
-    if read_frame(rows.row(i)[..frame_size]) is none { fail :damaged }
+    packet = read_frame(rows.row(i)[..frame_size]) else fail :damaged
+    if packet.size == longest { has_longest = true }
   }
+
+  if not has_longest { fail :damaged }
 
   for i, lane in schedule.lanes {
     invariant block.keeps_all_of(old block)
@@ -225,6 +236,8 @@ fn rebuild(edit block: Block, schedule: Schedule, edit rows: Rows) fails Unrecov
     packet = read_frame(rows.row(i)[..frame_size]) else panic("every frame has been checked")
     block.add(lane.source, copy packet) catch _ { panic("a lost packet's place is empty") }
   }
+
+  proof answer_fits_its_parities(puzzle, block)
 }
 
 // Returns the length of the block's longest packet, which each parity's size gives away.
@@ -285,5 +298,8 @@ spec fn has_just(block: Block, shards: [Shard]) -> Bool {
 // Whether the schedule has a lane for each lost packet and no others, on the loss's parities.
 spec fn covers(schedule: Schedule, loss: Loss) -> Bool {
   schedule.lanes.map(lane => lane.source) == loss.lost()
-    and every lane in schedule.lanes { loss.parities().has(lane.parity) }
+    and (every lane in schedule.lanes { loss.parities().has(lane.parity) })
+    and every parity in loss.parities() {
+      any lane in schedule.lanes { lane.parity == parity }
+    }
 }

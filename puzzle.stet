@@ -19,11 +19,20 @@ pub spec fn longest_in(block: Block, schedule: Schedule) -> Int {
   if schedule.lanes.is_empty() { 0 } else { longest_by(block, schedule.lanes[0]) }
 }
 
-// Whether the shards' sizes fit together, and no lost packet comes out longer than they allow.
+// Whether the shards' sizes fit together, and the longest packet is just as long as they say.
 pub spec fn Puzzle.has_answer(self) -> Bool {
   longest = longest_in(@block, @schedule)
   sizes_fit(@block, @schedule.lanes, longest)
     and every lane in 0..@schedule.lanes.size { Int(@solved(lane, 0)) <= longest }
+    and @has_length(longest, @schedule.lanes.size)
+}
+
+// Whether a packet that arrived has this length, or one in the first `count` lanes does.
+pub spec fn Puzzle.has_length(self, length: Int, count: Int) -> Bool {
+  require 0 <= count <= @schedule.lanes.size
+
+  (any packet in @block.packets_here() { packet.size == length })
+    or any lane in 0..count { Int(@solved(lane, 0)) == length }
 }
 
 // Whether this block has each lane's packet, and is otherwise the same as the puzzle's.

@@ -37,6 +37,9 @@ pub fn Schedule.new(pattern: Pattern) -> Schedule {
   proved require pattern.is_ascending()
   claim result.lanes.map(lane => lane.source) == pattern.lost
   claim every lane in result.lanes { pattern.parities.has(lane.parity) }
+  claim every parity in pattern.parities {
+    any lane in result.lanes { lane.parity == parity }
+  }
 
   parities = pattern.parities.sorted_by(parity => -slope_of(parity))
   starts = start_rounds(pattern.lost, parities.map(parity => slope_of(parity)))

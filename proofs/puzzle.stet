@@ -17,6 +17,35 @@ pub proof fn intact_block_is_solved(block: Block, schedule: Schedule, packets: [
   } by {
     packet_is_solved(puzzle, packets, i)
   }
+
+  prove every source, packet in packets { puzzle.has_length(packet.size, schedule.lanes.size) } by {
+    if block.shard(source) is none {
+      prove any lane in schedule.lanes { lane.source == source }
+    } else {
+      prove block.packets_here()[source] == packet
+    }
+  }
+}
+
+// Whatever the damage, an answer's longest packet is the one that its parities' sizes call for.
+pub proof fn answer_fits_its_parities(puzzle: Puzzle, block: Block) {
+  require is_for(puzzle.schedule, puzzle.block) and puzzle.has_answer() and puzzle.is_answer(block)
+  claim every lane in puzzle.schedule.lanes { block.has_size_right(lane.parity) }
+
+  spec lanes = puzzle.schedule.lanes
+  spec longest = longest_in(puzzle.block, puzzle.schedule)
+  prove every i, lane in lanes {
+    block.packets_here()[lane.source].size == Int(puzzle.solved(i, 0))
+  }
+
+  prove every source, packet in puzzle.block.packets_here() {
+    block.packets_here()[source] == packet
+      or (packet.is_empty() and any lane in lanes { lane.source == source })
+  }
+
+  prove every packet in block.packets_here() { packet.size <= longest }
+  prove any packet in block.packets_here() { packet.size == longest }
+  prove longest_of(block.packets_here()) == longest
 }
 
 // A puzzle that was made from intact shards of these packets.

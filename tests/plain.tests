@@ -98,7 +98,7 @@ pub fn repair(sources: Int, shards: [List<u8>?]) -> List<List<u8>>? {
     packets.push(copy bytes[8..8 + Int(bytes.load_le64(0))])
   }
 
-  packets
+  if packets.any(packet => packet.size == longest) { packets } else { none }
 }
 
 fn known_frame(packet: [u8], room: Int) -> List<u8?> {
