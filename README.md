@@ -75,7 +75,7 @@ These hold for every code and every input. They're about the code that runs, wit
 - A shard that arrived is never rewritten, by `add` or by `repair`, and `decode` returns each packet that arrived as it was. A failed `add` or `repair` leaves the block unchanged.
 - `add` and `decode` refuse a shard exactly when its index is outside the code, or it's a repeat with other bytes.
 - `repair` fails with `:too_few(n)` exactly when it has n fewer different shards than k, and so does `decode` if it refuses none of them. `needed` gives the same n.
-- **What a decoder did before never affects a repair.** Any two decoders repair a block to the same bytes or fail in the same way, even if its shards are damaged. So neither a remembered schedule nor the old bytes in the workspace can show in a packet.
+- **What a decoder did before never affects a repair.** Any two decoders repair a block to the same bytes or fail in the same way, even if its shards are damaged. `decode` gives the same packets or failure as `repair` does for a block of the same shards. So neither a remembered schedule nor the old bytes in the workspace can show in a packet.
 - `repair` rebuilds the missing packets and nothing else, from the lowest parities that arrived. If a packet is missing and there are enough shards, it fails with `:damaged` exactly when those parities' sizes disagree on the length of the longest packet, or the longest packet, arrived or rebuilt, has another length. So each parity that a repair used is the size that `encode` would make it for the packets that come back.
 - **No shard can make a call panic or run forever,** whatever its index, size or bytes. Nor can any packets that are given to `encode`.
 - Between blocks, a decoder's workspace is at most 64 KiB, after a failed repair as well as a good one.
@@ -84,7 +84,7 @@ These hold for every code and every input. They're about the code that runs, wit
 - Running out of memory isn't covered, and nor is how long a call takes. Nothing limits a shard's size, so your transport has to.
 - `repair` and `decode` are allowed two panics: if a workspace would be over 2^48 bytes, and after 2^56 schedules.
 - The 64 KiB is the size of the workspace's two lists. It leaves out their spare capacity, the allocator's rounding, and the remembered schedules.
-- Damage that leaves the sizes and lengths possible gives wrong packets. `decode` gets those from `repair`, but has no claim of its own on which they are.
+- Damage that leaves the sizes and lengths possible gives wrong packets.
 - What a block holds is stated in terms of `block.shard`, so its two lines are part of the claims. The standard library's claims, such as those of its LRU cache, are assumed.
 
 `stet add` reports some guards and calls of `panic`. They stay in the program as checks at run time, and its count ignores the claims, which rule out all but the two above. A release of your program proves some of the package's claims again, which takes about 20 seconds on four cores.

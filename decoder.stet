@@ -1,7 +1,7 @@
 // The receiver's side.
 
 import lru { Lru }
-import ./block { Block, Rejected, counts_by_index }
+import ./block { Block, Rejected, counts_by_index, is_its_shards }
 import ./code { Code, word_size }
 import ./format { is_shard }
 import ./isolate { has_parity, isolate_lost, longest_by, parity_of, sizes_fit }
@@ -79,7 +79,27 @@ pub fn Decoder.decode(edit self, code: Code, take shards: List<Shard>) -> List<L
     }
   }
 
+  // Even from damaged shards, it gives what `repair` makes of a block that has just those shards.
+  claim every same: Block {
+    if same.code == code and has_just(same, old shards) {
+      if same.needed() > 0 {
+        fails :too_few(more) and more == same.needed()
+      } else if Loss.of(same) is some(loss) {
+        puzzle = Puzzle.of(same, Schedule.new(loss.pattern()))
+        if puzzle.has_answer() { succeeds and puzzle.gives(result) } else { fails :damaged }
+      } else {
+        succeeds and same.has_all(result)
+      }
+    }
+  }
+
   var block = collect(code, shards)
+  prove every same: Block {
+    if same.code == code and has_just(same, old shards) { identical(same, block) }
+  } by {
+    is_its_shards(same, block)
+  }
+
   prove every packets: List<List<u8>> {
     if are_from(code, old shards, packets) { block.is_from(packets) }
   }
@@ -288,7 +308,8 @@ pub spec fn has_index(shards: [Shard], index: Int) -> Bool {
   any shard in shards { shard.index == index }
 }
 
-spec fn has_just(block: Block, shards: [Shard]) -> Bool {
+// Whether the block has these shards and no others.
+pub spec fn has_just(block: Block, shards: [Shard]) -> Bool {
   (every shard in shards { block.shard(shard.index) == some(shard.bytes) })
     and every index in 0..block.code.shards() {
       block.shard(index) is none or has_index(shards, index)

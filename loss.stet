@@ -83,6 +83,8 @@ fn Loss.of_large(block: Block) -> Loss? {
 
 pub fn Loss.pattern(self) -> Pattern {
   proved require @is_valid()
+  claim never panics
+  claim terminates
   claim result.lost == @lost() and result.parities == @parities() and result.is_ascending()
 
   match self {

@@ -2,7 +2,7 @@
 
 import ./block { Block, Rejected }
 import ./code { Code, WrongPacketCount }
-import ./decoder { Decoder, Shard, Unrecoverable, count_different, has_index }
+import ./decoder { Decoder, Shard, Unrecoverable, count_different, has_index, has_just }
 
 // Encodes a block, and decodes the shards that have these indexes, with any decoder.
 pub fn send(
@@ -44,6 +44,24 @@ pub fn repair_alike(edit first: Decoder, edit second: Decoder, block: Block) -> 
   var one = block, other = block
   failure_of(edit first, edit one) == failure_of(edit second, edit other)
     and every index in 0..block.code.shards() { one.shard(index) == other.shard(index) }
+}
+
+// Decodes any shards with one decoder, and repairs a block of the same shards with another.
+pub fn decode_like_repair(
+  edit first: Decoder,
+  edit second: Decoder,
+  shards: List<Shard>,
+  block: Block,
+) -> Bool {
+  claim if has_just(block, shards) { result }
+
+  var repaired = block
+  failure = failure_of(edit second, edit repaired)
+  packets = first.decode(block.code, shards) catch e {
+    return e is Unrecoverable(reason) and failure == some(reason)
+  }
+
+  failure is none and every source, packet in packets { repaired.shard(source) == some(packet) }
 }
 
 inline fn failure_of(edit decoder: Decoder, edit block: Block) -> Unrecoverable? {

@@ -47,6 +47,14 @@ pub spec fn Puzzle.is_answer(self, block: Block) -> Bool {
     }
 }
 
+// Whether each of these packets is the one that arrived, or else its lane's.
+pub spec fn Puzzle.gives(self, packets: [List<u8>]) -> Bool {
+  every source, packet in packets {
+    @block.shard(source) == some(packet)
+      or any i, lane in @schedule.lanes { lane.source == source and packet == @packet(i) }
+  }
+}
+
 // The packet in a lane's frame.
 pub spec fn Puzzle.packet(self, lane: Int) -> [u8] {
   opaque

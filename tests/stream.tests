@@ -1,7 +1,7 @@
 // Compares the package with the plain version on blocks like those of a real stream.
 
 import random
-import zigzag { Block, Code, Decoder }
+import zigzag { Block, Code, Decoder, Shard }
 import ./plain
 import ./samples { has_packets }
 
@@ -39,16 +39,20 @@ fn damage(edit rng: random.Rng, edit slots: [List<u8>?]) {
 }
 
 pub fn expect_plain_repair(edit decoder: Decoder, code: Code, slots: [List<u8>?]) {
-  var block = Block.new(code)
+  var block = Block.new(code), shards = List<Shard>()
   for index, slot in slots {
-    if slot is some(bytes) { block.add(index, bytes) }
+    bytes = slot else continue
+    block.add(index, bytes)
+    shards.push(Shard { index, bytes })
   }
 
   if plain.repair(code.sources, slots) is some(packets) {
     decoder.repair(edit block)
     expect has_packets(block, packets)
+    expect decoder.decode(code, shards) == packets
   } else {
     expect decoder.repair(edit block) fails :damaged
+    expect decoder.decode(code, shards) fails :damaged
   }
 }
 
