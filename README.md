@@ -77,12 +77,12 @@ These hold for every code and every input. They're about the code that runs, wit
 - `repair` fails with `:too_few(n)` exactly when it has n fewer different shards than k, and so does `decode` if it refuses none of them. `needed` gives the same n.
 - **What a decoder did before never affects a repair.** Any two decoders repair a block to the same bytes or fail in the same way, even if its shards are damaged. `decode` gives the same packets or failure as `repair` does for a block of the same shards. So neither a remembered schedule nor the old bytes in the workspace can show in a packet.
 - `repair` rebuilds the missing packets and nothing else, from the lowest parities that arrived. If a packet is missing and there are enough shards, it fails with `:damaged` exactly when those parities' sizes disagree on the length of the longest packet, or the longest packet, arrived or rebuilt, has another length. So each parity that a repair used is the size that `encode` would make it for the packets that come back.
-- **No shard can make a call panic or run forever,** whatever its index, size or bytes. Nor can any packets that are given to `encode`.
+- **No shard can make a call panic or run forever,** whatever its index or bytes, unless k times its size is over 2^46 bytes, which is 70 terabytes. Nor can any packets that are given to `encode`.
 - Between blocks, a decoder's workspace is at most 64 KiB, after a failed repair as well as a good one.
 
 ### Where the proofs stop
 - Running out of memory isn't covered, and nor is how long a call takes. Nothing limits a shard's size, so your transport has to.
-- `repair` and `decode` are allowed two panics: if a workspace would be over 2^48 bytes, and after 2^56 schedules.
+- `repair` and `decode` are allowed two panics. One is proved to need a shard of that size, and the other a decoder whose `schedules_built` has reached 2^56.
 - The 64 KiB is the size of the workspace's two lists. It leaves out their spare capacity, the allocator's rounding, and the remembered schedules.
 - Damage that leaves the sizes and lengths possible gives wrong packets.
 - What a block holds is stated in terms of `block.shard`, so its two lines are part of the claims. The standard library's claims, such as those of its LRU cache, are assumed.

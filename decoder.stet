@@ -7,8 +7,10 @@ import ./format { is_shard }
 import ./isolate { has_parity, isolate_lost, longest_by, parity_of, sizes_fit }
 import ./loss { Loss }
 import ./mix { read_frame }
-import ./puzzle { Puzzle, answer_fits_its_parities, intact_block_is_solved, is_for }
-import ./rows { Rows, out_of_memory }
+import ./puzzle {
+  Puzzle, answer_fits_its_parities, answer_has_its_packets, intact_block_is_solved, is_for,
+}
+import ./rows { Rows, is_vast, out_of_memory }
 import ./schedule { Lane, Schedule }
 import ./unzip { row_has_packet, unzip }
 
@@ -57,7 +59,12 @@ pub fn Decoder.new(max_schedules: MaxSchedules = 256) -> Decoder {
 // shards one at a time, use a Block and `repair`.
 pub fn Decoder.decode(edit self, code: Code, take shards: List<Shard>) -> List<List<u8>>
     fails Rejected | Unrecoverable {
-  claim never panics except [out_of_memory, count_one]
+  claim never panics except [out_of_memory, count_is_full]
+  claim before count_is_full() { old @schedules_built == 1 << 56 }
+  claim before out_of_memory() {
+    any shard in old shards { is_vast(code, shard.bytes.size) }
+  }
+
   claim terminates
   claim if succeeds {
     result.size == code.sources and every shard in old shards {
@@ -104,8 +111,15 @@ pub fn Decoder.decode(edit self, code: Code, take shards: List<Shard>) -> List<L
     if are_from(code, old shards, packets) { block.is_from(packets) }
   }
 
+  spec arrived = block
   @repair(edit block)
-  block.into_packets()
+  spec repaired = block
+  restored = block.into_packets()
+  proof if Loss.of(arrived) is some(loss) {
+    answer_has_its_packets(Puzzle.of(arrived, Schedule.new(loss.pattern())), repaired, restored)
+  }
+
+  restored
 }
 
 fn collect(code: Code, take shards: List<Shard>) -> Block fails Rejected {
@@ -136,7 +150,9 @@ fn collect(code: Code, take shards: List<Shard>) -> Block fails Rejected {
 // Rebuilds a block's missing packets, so that block.shard(i) has each of them. After a failure the
 // block is as it was, so more shards can be added.
 pub fn Decoder.repair(edit self, edit block: Block) fails Unrecoverable {
-  claim never panics except [out_of_memory, count_one]
+  claim never panics except [out_of_memory, count_is_full]
+  claim before count_is_full() { old @schedules_built == 1 << 56 }
+  claim before out_of_memory() { has_vast_shard(old block) }
   claim terminates
   claim block.keeps_all_of(old block)
   claim if fails { identical(block, old block) }
@@ -183,23 +199,25 @@ pub fn Decoder.repair(edit self, edit block: Block) fails Unrecoverable {
 // Returns the index of the entry that has the loss's schedule.
 fn Decoder.remember(edit self, loss: Loss) -> Size {
   proved require loss.is_valid()
+  claim before count_is_full() { old @schedules_built == 1 << 56 }
   claim result < @schedules.entries.size
     and identical(@schedules.entries[result].value, Schedule.new(loss.pattern()))
   claim covers(@schedules.entries[result].value, loss)
 
   if @schedules.find_index(loss) is some(entry) { return entry }
 
-  count_one(edit @schedules_built)
+  @schedules_built = Size.of(@schedules_built + 1) else count_is_full()
   _ = @schedules.put(loss, Schedule.new(loss.pattern()), weight: 0)
   @schedules.peek_index(loss) else panic("an entry that weighs nothing is always stored")
 }
 
-// This overflows after 2^56 schedules, which is two thousand years of one every microsecond.
-fn count_one(edit count: Size) { count += 1 }
+// This takes 2^56 schedules, which is two thousand years of one every microsecond.
+fn count_is_full() -> never { panic("the count of schedules has overflowed") }
 
 // Adds the lost packets to the block: all of them, or none.
 fn rebuild(edit block: Block, schedule: Schedule, edit rows: Rows) fails Unrecoverable {
   proved require is_for(schedule, block)
+  claim before out_of_memory() { has_vast_shard(old block) }
   spec puzzle = Puzzle.of(old block, schedule)
   claim if puzzle.has_answer() { succeeds and puzzle.is_answer(block) } else { fails :damaged }
   claim block.keeps_all_of(old block)
@@ -306,6 +324,10 @@ pub spec fn count_different(code: Code, shards: [Shard]) -> Int {
 
 pub spec fn has_index(shards: [Shard], index: Int) -> Bool {
   any shard in shards { shard.index == index }
+}
+
+spec fn has_vast_shard(block: Block) -> Bool {
+  any index in 0..block.code.shards() { is_vast(block.code, block.contents(index).size) }
 }
 
 // Whether the block has these shards and no others.

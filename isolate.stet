@@ -10,8 +10,8 @@ import ./quad {
   Chunk, Chunks, Quad, chunk_size, max_gentle, mixes_its_packets, quad_size, stays_in_span,
   xor_chunk,
 }
-import ./rows { Rows }
-import ./schedule { Lane, Schedule, parities_differ }
+import ./rows { Rows, is_vast, out_of_memory }
+import ./schedule { Lane, Schedule, parities_differ, starts_within_spread }
 import ./words { keeps_other_words, word_of, words_of_slice, xor_regroups }
 
 // Where quads are mixed into the workspace. An origin is where a gentle parity would start, if a
@@ -21,6 +21,12 @@ type Targets { origins: [Size; max_gentle], in_use: [Bool; max_gentle], span: Pr
 // Lays out the rows, and fills each with its lane's stretch of the mix.
 pub fn isolate_lost(block: Block, schedule: Schedule, frame_size: Size, edit rows: Rows) {
   proved require sizes_fit(block, schedule.lanes, frame_size - word_size)
+  claim before out_of_memory() {
+    any lane in schedule.lanes {
+      is_vast(block.code, frame_size + 8 * spread(block.code.sources, lane.parity))
+    }
+  }
+
   claim rows.words == (frame_size + 7) / 8
     and rows.is_laid_out(schedule)
     and rows.has_clear_margins()
@@ -33,6 +39,8 @@ pub fn isolate_lost(block: Block, schedule: Schedule, frame_size: Size, edit row
 
   // Quads cover a whole parity, so they write past both ends of its row.
   spill = if gentle > 0 { code.overhang(gentle - 1) + chunk_size } else { 0 }
+  proof if not schedule.lanes.is_empty() { starts_within_spread(schedule, code.sources) }
+
   rows.arrange(code, schedule, frame_size, spill)
 
   prove every lane in schedule.lanes {

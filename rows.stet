@@ -27,6 +27,8 @@ pub fn Rows.new() -> Rows { Rows {} }
 // Makes room for a schedule's rows, and for `spill` bytes of scrap on each side of them.
 pub fn Rows.arrange(edit self, code: Code, schedule: Schedule, frame_size: Size, spill: Size) {
   proved require every lane in schedule.lanes { lane.source < code.sources }
+  spec widest = max(frame_size, max(spill - chunk_size, 8 * schedule.last_start))
+  claim before out_of_memory() { is_vast(code, widest) }
   claim @words == (frame_size + 7) / 8 and @is_laid_out(schedule) and @has_gaps(spill)
 
   @words = frame_size.ceil_div(word_size)
@@ -44,7 +46,10 @@ pub fn Rows.arrange(edit self, code: Code, schedule: Schedule, frame_size: Size,
       start % word_size == 0 and start >= idle + gap and start + 8 * @words + gap <= at
     }
 
+    invariant at <= (i + 1) * (2 * widest + 256)
     invariant are_apart(@starts, 8 * @words + gap)
+
+    prove (i + 1) * (2 * widest + 256) <= code.sources * (2 * widest + 256)
 
     // A row keeps the place in a chunk that it has in its parity, so that quads are aligned.
     if at > max_workspace { out_of_memory() }
@@ -96,6 +101,9 @@ pub fn Rows.free_if_large(edit self) {
 }
 
 // The claims are written in terms of these definitions.
+
+// Whether a block of packets of this size would be over 2^46 bytes, which is 70 terabytes.
+pub spec fn is_vast(code: Code, size: Int) -> Bool { code.sources * size > 1 << 46 }
 
 // A word of a lane's row, or of the margins on either side of it.
 pub spec fn Rows.word(self, lane: Int, word: Int) -> u64 {

@@ -11,7 +11,7 @@ part proofs/schedule
 
 import ./ascending { ascends }
 import ./code { Count, Slope, max_count, slope_of }
-import ./format { slope }
+import ./format { slope, spread }
 
 // Which packets were lost, and which parities stand in for them, both in ascending order.
 pub data Pattern { lost: List<Count>, parities: List<Count> } where lost.size == parities.size
@@ -28,9 +28,11 @@ pub type Schedule {
   pub readonly is_burst: Bool,
 }
   claim can_run(@lanes) and is_chain(@lanes)
-  claim @lanes.size <= max_count + 1
+  claim @lanes.size <= max_count + 1 and every i, lane in @lanes { i <= lane.source }
   claim is_within_reach(@lanes, @reach)
   claim every lane in @lanes { lane.start <= @last_start }
+  claim @lanes.is_empty() or @lanes.any(lane => lane.start == 0)
+  claim @lanes.is_empty() or @lanes.any(lane => lane.start == @last_start)
   claim if @is_burst { uses_last_round(@lanes) }
 
 pub fn Schedule.new(pattern: Pattern) -> Schedule {

@@ -48,6 +48,11 @@ pub proof fn answer_fits_its_parities(puzzle: Puzzle, block: Block) {
   prove longest_of(block.packets_here()) == longest
 }
 
+pub proof fn answer_has_its_packets(puzzle: Puzzle, block: Block, packets: [List<u8>]) {
+  require puzzle.is_answer(block) and packets.size == block.code.sources and block.has_all(packets)
+  claim puzzle.gives(packets)
+}
+
 // A puzzle that was made from intact shards of these packets.
 spec fn Puzzle.is_from(self, packets: [List<u8>]) -> Bool {
   is_for(@schedule, @block)

@@ -77,3 +77,26 @@ pub proof fn parities_differ(schedule: Schedule) {
     every earlier in 0..later { lanes[earlier].parity != lanes[later].parity }
   }
 }
+
+// The lane that starts first would need a word of the one that starts last, if that were any later.
+pub proof fn starts_within_spread(schedule: Schedule, sources: Int) {
+  spec lanes = schedule.lanes
+
+  require not lanes.is_empty() and every lane in lanes { lane.source < sources }
+
+  claim any lane in lanes { schedule.last_start <= spread(sources, lane.parity) }
+
+  prove every reader in 0..lanes.size {
+    every writer in 0..lanes.size {
+      lanes[writer].start - lanes[reader].start <= spread(sources, lanes[reader].parity)
+    }
+  } by {
+    shift_is_within_spread(lanes[reader], lanes[writer], sources)
+  }
+}
+
+proof fn shift_is_within_spread(reader: Lane, writer: Lane, sources: Int) {
+  require reader.source < sources and writer.source < sources
+  claim spread(sources, reader.parity) >= 0
+  claim -shift_of(reader, writer) <= spread(sources, reader.parity)
+}
