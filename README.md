@@ -78,6 +78,7 @@ These hold for every code and every input. They're about the code that runs, wit
 - **What a decoder did before never affects a repair.** Any two decoders repair a block to the same bytes or fail in the same way, even if its shards are damaged. `decode` gives the same packets or failure as `repair` does for a block of the same shards. So neither a remembered schedule nor the old bytes in the workspace can show in a packet.
 - `repair` rebuilds the missing packets and nothing else, from the lowest parities that arrived. If a packet is missing and there are enough shards, it fails with `:damaged` exactly when those parities' sizes disagree on the length of the longest packet, or the longest packet, arrived or rebuilt, has another length. So each parity that a repair used is the size that `encode` would make it for the packets that come back.
 - **No shard can make a call panic or run forever,** whatever its index or bytes, unless k times its size is over 2^46 bytes, which is 70 terabytes. Nor can any packets that are given to `encode`.
+- `repair` works out a schedule only if the decoder doesn't have it, and then keeps it. A decoder never holds more than `max_schedules` of them.
 - Between blocks, a decoder's workspace is at most 64 KiB, after a failed repair as well as a good one.
 
 ### Where the proofs stop
@@ -92,7 +93,7 @@ These hold for every code and every input. They're about the code that runs, wit
 The lemmas are in proofs/. puzzle.stet defines what unzipping makes of any block, and proofs/puzzle.stet shows that for intact shards it's the packets that were sent.
 
 ## What's only tested
-- That recurring patterns reuse their schedules, and that a full decoder forgets the one that it has gone longest without seeing.
+- That the same loss is recognized in a block of any size, that a decoder only forgets a schedule when it's full, and that it forgets the one that it has gone longest without seeing.
 - Which of `:no_such_shard` and `:conflicting` a refused shard gets, and the words of each failure.
 - That format.stet means what "The format" says. The encoder is compared with parities that were worked by hand, and with a plain version.
 

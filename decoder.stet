@@ -22,6 +22,9 @@ pub type Decoder {
   pub readonly schedules_built: Size = 0,
 }
   claim lru.is_well_formed(@schedules) and @schedules.max_weight == 0
+  // It never holds more schedules than it was made for.
+  claim lru.is_within_limits(@schedules)
+  claim every method { @schedules.max_entries == old @schedules.max_entries }
   claim every entry in @schedules.entries {
     entry.key.is_valid() and identical(entry.value, Schedule.new(entry.key.pattern()))
   }
@@ -51,6 +54,7 @@ pub Unrecoverable is Shown {
 // The decoder remembers the schedules of the loss patterns that it has seen most recently.
 pub fn Decoder.new(max_schedules: MaxSchedules = 256) -> Decoder {
   claim never panics
+  claim result.schedules.max_entries == max_schedules and result.schedules_built == 0
 
   Decoder { schedules: Lru.new(max_entries: max_schedules, max_weight: 0), rows: Rows.new() }
 }
@@ -185,6 +189,14 @@ pub fn Decoder.repair(edit self, edit block: Block) fails Unrecoverable {
     }
   }
 
+  // It only works out a schedule that it doesn't have, and then it keeps it.
+  claim if lacking <= 0 and Loss.of(old block) is some(loss) {
+    @knows(loss)
+      and @schedules_built == old @schedules_built + if (old self).knows(loss) { 0 } else { 1 }
+  } else {
+    @schedules_built == old @schedules_built
+  }
+
   if block.needed() > 0 { fail :too_few(block.needed()) }
   loss = Loss.of(block) else return
   entry = @remember(loss)
@@ -203,11 +215,15 @@ fn Decoder.remember(edit self, loss: Loss) -> Size {
   claim result < @schedules.entries.size
     and identical(@schedules.entries[result].value, Schedule.new(loss.pattern()))
   claim covers(@schedules.entries[result].value, loss)
+  claim @knows(loss)
+    and @schedules_built == old @schedules_built + if (old self).knows(loss) { 0 } else { 1 }
 
   if @schedules.find_index(loss) is some(entry) { return entry }
 
   @schedules_built = Size.of(@schedules_built + 1) else count_is_full()
-  _ = @schedules.put(loss, Schedule.new(loss.pattern()), weight: 0)
+  schedule = Schedule.new(loss.pattern())
+  prove covers(schedule, loss)
+  _ = @schedules.put(loss, schedule, weight: 0)
   @schedules.peek_index(loss) else panic("an entry that weighs nothing is always stored")
 }
 
@@ -302,6 +318,8 @@ fn size_without_overhang(block: Block, lane: Lane) -> Int {
 }
 
 // The claims are written in terms of these definitions.
+
+spec fn Decoder.knows(self, loss: Loss) -> Bool { @schedules.peek_index(loss) is not none }
 
 // Every index is one of the code's, and any repeat is exact.
 pub spec fn are_acceptable(code: Code, shards: [Shard]) -> Bool {
