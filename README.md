@@ -73,7 +73,7 @@ These hold for every code and every input. They're about the code that runs, wit
 - **Any k different shards give back the packets,** byte for byte and at their lengths, in any order and with any repeats. So intact shards are never called damaged. That's proved for `repair`, for `decode`, and in proved.stet for `encode` followed by `decode`.
 - `encode` returns m parities whenever it's given k packets. They're exactly the ones in "The format", which format.stet states for the proofs, and none is longer than the longest packet by more than the bound.
 - A shard that arrived is never rewritten, by `add` or by `repair`, and `decode` returns each packet that arrived as it was. A failed `add` or `repair` leaves the block unchanged.
-- `add` and `decode` refuse a shard exactly when its index is outside the code, or it's a repeat with other bytes.
+- `add` and `decode` refuse a shard exactly when its index is outside the code, or it's a repeat with other bytes. The failure says which, and has that shard's index.
 - `repair` fails with `:too_few(n)` exactly when it has n fewer different shards than k, and so does `decode` if it refuses none of them. `needed` gives the same n.
 - **What a decoder did before never affects a repair.** Any two decoders repair a block to the same bytes or fail in the same way, even if its shards are damaged. `decode` gives the same packets or failure as `repair` does for a block of the same shards. So neither a remembered schedule nor the old bytes in the workspace can show in a packet.
 - `repair` rebuilds the missing packets and nothing else, from the lowest parities that arrived. If a packet is missing and there are enough shards, it fails with `:damaged` exactly when those parities' sizes disagree on the length of the longest packet, or the longest packet, arrived or rebuilt, has another length. So each parity that a repair used is the size that `encode` would make it for the packets that come back.
@@ -94,7 +94,7 @@ The lemmas are in proofs/. puzzle.stet defines what unzipping makes of any block
 
 ## What's only tested
 - That the same loss is recognized in a block of any size, that a decoder only forgets a schedule when it's full, and that it forgets the one that it has gone longest without seeing.
-- Which of `:no_such_shard` and `:conflicting` a refused shard gets, and the words of each failure.
+- The words of each failure, and the numbers in `InvalidCode` and `WrongPacketCount`.
 - That format.stet means what "The format" says. The encoder is compared with parities that were worked by hand, and with a plain version.
 
 The tests also check the proved rules on real runs. They try every set of shards of every code up to 6 + 6. They compare the encoder and the decoder with plain versions, on generated blocks up to 80 + 14, and on junk and wrong sizes up to 80 + 80. test/large.stet adds 16 MiB packets, a million packets, 256 losses at once, and one huge packet among tiny ones. test/import.sh runs the example above from another project.

@@ -35,10 +35,16 @@ pub fn Block.new(code: Code) -> Block {
 // that differs is refused, since one of the two is damaged or belongs to another block.
 pub fn Block.add(edit self, index: Int, take bytes: List<u8>) fails Rejected {
   claim never panics
+  claim terminates
   claim @keeps_all_of(old self)
-  claim fails
-    == (not (0 <= index < @code.sources + @code.parities)
-      or ((old self).shard(index) is some(earlier) and earlier != old bytes))
+  claim if not (0 <= index < @code.sources + @code.parities) {
+    fails :no_such_shard(named) and named == index
+  } else if (old self).shard(index) is some(earlier) and earlier != old bytes {
+    fails :conflicting(named) and named == index
+  } else {
+    succeeds
+  }
+
   claim if succeeds { @shard(index) is some(kept) and kept == old bytes }
   claim if fails { identical(self, old self) }
   claim every other: Int { other == index or @shard(other) == (old self).shard(other) }

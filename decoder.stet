@@ -77,6 +77,7 @@ pub fn Decoder.decode(edit self, code: Code, take shards: List<Shard>) -> List<L
   }
 
   claim fails Rejected == not are_acceptable(code, old shards)
+  claim if fails Rejected(reason) { is_true_of(reason, code, old shards) }
 
   spec lacking = code.sources - count_different(code, old shards)
   claim if are_acceptable(code, old shards) {
@@ -128,6 +129,7 @@ pub fn Decoder.decode(edit self, code: Code, take shards: List<Shard>) -> List<L
 
 fn collect(code: Code, take shards: List<Shard>) -> Block fails Rejected {
   claim succeeds == are_acceptable(code, old shards)
+  claim if fails Rejected(reason) { is_true_of(reason, code, old shards) }
   claim if succeeds { result.code == code and has_just(result, old shards) }
   claim if succeeds { result.shards_here() == count_different(code, old shards) }
 
@@ -326,6 +328,17 @@ pub spec fn are_acceptable(code: Code, shards: [Shard]) -> Bool {
   every shard in shards {
     0 <= shard.index < code.sources + code.parities
       and every other in shards { other.index != shard.index or other.bytes == shard.bytes }
+  }
+}
+
+// Whether a refusal names one of the shards, and says what's wrong with it.
+pub spec fn is_true_of(reason: Rejected, code: Code, shards: [Shard]) -> Bool {
+  match reason {
+    :no_such_shard(index) => has_index(shards, index) and not (0 <= index < code.shards())
+    :conflicting(index) => any shard in shards {
+      shard.index == index
+        and any other in shards { other.index == index and other.bytes != shard.bytes }
+    }
   }
 }
 
