@@ -6,7 +6,7 @@ import ./code { word_size }
 import ./puzzle { Puzzle }
 import ./rows { Rows }
 import ./schedule { Lane, Schedule, shift_of }
-import ./words { load_word, store_word, word_of }
+import ./words { load_word, store_word, word_has_bytes, word_of }
 
 // With more lanes than this, the number of loads matters more than waiting for a store.
 const max_burst = 4

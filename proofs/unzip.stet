@@ -268,4 +268,13 @@ pub proof fn row_has_packet(rows: Rows, puzzle: Puzzle, lane: Int, frame_size: I
   claim if 8 + size <= frame_size { frame[8..8 + size] == puzzle.packet(lane) }
 
   prove rows.word(lane, 0) == puzzle.solved(lane, 0)
+
+  // Each byte of the packet is a byte of one of the row's words.
+  if 8 + size <= frame_size {
+    prove every at in 0..size { frame[8 + at] == puzzle.packet(lane)[at] } by {
+      prove rows.word(lane, 1 + at / 8) == puzzle.solved(lane, 1 + at / 8)
+      word_has_bytes(rows.bytes, start / 8 + 1 + at / 8)
+      prove byte_of(rows.word(lane, 1 + at / 8), at % 8) == frame[8 + at]
+    }
+  }
 }
