@@ -1,7 +1,7 @@
 // The receiver's side.
 
 import lru { Lru }
-import ./block { Block, Rejected, counts_by_index, is_its_shards }
+import ./block { Block, Rejected, counts_by_index }
 import ./code { Code, word_size }
 import ./format { is_shard }
 import ./isolate { has_parity, isolate_lost, longest_by, parity_of, sizes_fit }
@@ -108,8 +108,6 @@ pub fn Decoder.decode(edit self, code: Code, take shards: List<Shard>) -> List<L
   var block = collect(code, shards)
   prove every same: Block {
     if same.code == code and has_just(same, old shards) { identical(same, block) }
-  } by {
-    is_its_shards(same, block)
   }
 
   prove every packets: List<List<u8>> {

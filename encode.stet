@@ -39,7 +39,6 @@ pub fn Code.encode(self, packets: [List<u8>]) -> List<List<u8>> fails WrongPacke
   gentle = @count_gentle(longest.size)
   var parities = @build_gentle(packets, gentle, longest.size)
   for parity in gentle..@parities {
-    invariant parities.size == parity
     invariant every built, bytes in parities { is_parity(packets, built, bytes) }
 
     parities.push(@build_parity(packets, parity, longest.size))
@@ -93,10 +92,6 @@ fn Code.build_gentle(self, packets: [List<u8>], count: Count, longest: Size) -> 
   }
 
   for parity, edit bytes in parities {
-    invariant every p in 0..parity {
-      is_parity(packets, p, parities[p]) and parities[p].size == longest + @overhang(p)
-    }
-
     proof cut_to_size(packets, parity, bytes, longest + @overhang(parity))
 
     bytes.truncate(longest + @overhang(parity))

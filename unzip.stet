@@ -179,6 +179,7 @@ inline fn run_unrolled<n>(
 
   var round: Size = 0
   while round < rounds {
+    // As in `run`, the words of earlier rounds are solved.
     invariant round <= rounds and board.is_at(bytes, round, 0)
 
     if not (schedule.last_start <= round < words) {

@@ -43,13 +43,3 @@ pub proof fn losses_grow(block: Block, fewer: Int, more: Int) {
 
   if fewer < more { losses_grow(block, fewer, more - 1) }
 }
-
-pub proof fn is_its_shards(block: Block, other: Block) {
-  require block.code == other.code
-  require every index in 0..block.code.shards() { block.shard(index) == other.shard(index) }
-  claim identical(block, other)
-
-  prove every index, slot in block.slots { slot == other.slots[index] } by {
-    prove block.shard(index) == other.shard(index)
-  }
-}

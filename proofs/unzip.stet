@@ -219,8 +219,6 @@ proof fn has_last_round(board: Board, bytes: [u8], round: Int, lane: Int) {
   require board.puzzle.schedule.is_burst and board.lanes().size >= 2
   claim board.tap(lane, lane) + 8 * (round - 1) >= 0
   claim word_of(bytes, board.tap(lane, lane) / 8 + round - 1) == board.recovered(lane, round - 1)
-
-  prove board.margin() >= 1
 }
 
 proof fn takes_turn(board: Board, bytes: [u8], before: [u8], round: Int, reader: Int) {
