@@ -37,7 +37,9 @@ demo/main.stet takes shards one at a time, as a player would. Build it with `ste
 | `block.needed()`, `block.shard(index)` | Says how many more are needed, and returns one that's here. |
 | `decoder.repair(edit block)` | Puts the missing packets in the block, or fails as `decode` does. |
 
-Your transport has to carry each shard's block and index, and drop damaged shards, as UDP's checksum does. **There's no checksum here.** The decoder fails with `:damaged` if sizes or lengths don't fit together, but other damage gives wrong packets.
+Your transport has to carry each shard's block and index, and drop damaged shards, as UDP's checksum does. **There's no checksum here.** The decoder fails with `:damaged` if the parities that it uses are the wrong size for the longest packet, but other damage gives wrong packets. That often includes a packet that was cut short, so make your receive buffer large enough for a parity, and deliver each shard at its exact length.
+
+Both ends have to use the same code. If k and m come from the network, limit them before you make a `Block` or call `decode`. A block takes 24 bytes for each shard, even one that hasn't arrived, which is 3 GB for the largest code.
 
 ## The format
 A word is 8 bytes. A packet's *frame* is its length, as a little-endian word, and then its bytes. Parities 0, 1, 2, 3, 4… have the *slopes* 0, 1, −1, 2, −2…, and a parity is the XOR of all the frames, padded with zeros to one length, and each slid that many words further than the one before.
@@ -47,7 +49,7 @@ A word is 8 bytes. A packet's *frame* is its length, as a little-endian word, an
 
 If both packets are lost, `a0` is exposed on the right. That uncovers `b0` on the left, which uncovers `a1` on the right, and so on. schedule.stet works out that order for any loss, and unzip.stet follows it.
 
-A parity is `8 * (1 + |slope| * (k - 1))` bytes longer than the longest packet. So **the overhang is at most `8 * (1 + (m / 2) * (k - 1))` bytes**, where `m / 2` rounds down. It grows with both k and m, so leave room for it in your datagrams.
+A parity is `8 * (1 + |slope| * (k - 1))` bytes longer than the longest packet. So **the overhang is at most `8 * (1 + (m / 2) * (k - 1))` bytes**, where `m / 2` rounds down. It grows with both k and m, so leave room for it in your datagrams. With packets of 1,316 bytes, the parities of 10 + 4 fit in the 1,472 bytes that UDP usually has room for, and some of those of 20 + 5 and 32 + 8 don't.
 
 ## Speed
 bench/stream.stet sends a million blocks of 10 + 4, 20 + 5 and 32 + 8 video packets across a link that loses one shard in ten, in bursts. These are its times for an average block, on one core of an Intel Xeon server. Receiving includes collecting the shards, reading every packet and freeing the block. **It hasn't been timed on a phone.**
@@ -78,17 +80,17 @@ These hold for every code and every input. They're about the code that runs, wit
 - **What a decoder did before never affects a repair.** Any two decoders repair a block to the same bytes or fail in the same way, even if its shards are damaged. `decode` gives the same packets or failure as `repair` does for a block of the same shards. So neither a remembered schedule nor the old bytes in the workspace can show in a packet.
 - `repair` rebuilds the missing packets and nothing else, from the lowest parities that arrived. If a packet is missing and there are enough shards, it fails with `:damaged` exactly when those parities' sizes disagree on the length of the longest packet, or the longest packet, arrived or rebuilt, has another length. So each parity that a repair used is the size that `encode` would make it for the packets that come back.
 - **No shard can make a call panic or run forever,** whatever its index or bytes, unless k times its size is over 2^46 bytes, which is 70 terabytes. Nor can any packets that are given to `encode`.
-- `repair` works out a schedule only if the decoder doesn't have it, and then keeps it. A decoder never holds more than `max_schedules` of them.
+- After `repair`, the decoder has that loss's schedule, and `schedules_built` has only risen if it didn't have it before. A decoder never holds more than `max_schedules` of them.
 - Between blocks, a decoder's workspace is at most 64 KiB, after a failed repair as well as a good one.
 
 ### Where the proofs stop
 - Running out of memory isn't covered, and nor is how long a call takes. Nothing limits a shard's size, so your transport has to.
-- `repair` and `decode` are allowed two panics. One is proved to need a shard of that size, and the other a decoder whose `schedules_built` has reached 2^56.
-- The 64 KiB is the size of the workspace's two lists. It leaves out their spare capacity, the allocator's rounding, and the remembered schedules.
+- `repair` and `decode` are allowed two panics. One is proved to need a shard as vast as that, and the other a decoder whose `schedules_built` has reached 2^56.
+- The 64 KiB is the size of the workspace's two lists. It leaves out their spare capacity, the allocator's rounding, and the remembered schedules. A schedule for a large loss takes about 60 bytes for each lost packet.
 - Damage that leaves the sizes and lengths possible gives wrong packets.
 - What a block holds is stated in terms of `block.shard`, so its two lines are part of the claims. The standard library's claims, such as those of its LRU cache, are assumed.
 
-`stet add` reports some guards and calls of `panic`. They stay in the program as checks at run time, and its count ignores the claims, which rule out all but the two above. A release of your program proves some of the package's claims again, which takes about 20 seconds on four cores.
+`stet add` reports some guards and calls of `panic`. They stay in the program as checks at run time, and its count ignores the claims, which rule out all but the two above. A release of your program proves some of the package's claims again, which takes about 30 seconds on four cores.
 
 The lemmas are in proofs/. puzzle.stet defines what unzipping makes of any block, and proofs/puzzle.stet shows that for intact shards it's the packets that were sent.
 
