@@ -1,11 +1,8 @@
 # Notes
 
 ## Open questions
-- **How large is a word?** SPEC.md doesn't say. It's 8 bytes here, which a 64-bit phone XORs in one step. A smaller word would shrink the overhang in proportion, and take that many more steps to unzip. SPEC.md speaks of "a few extra bytes", but the overhang reaches 152 bytes for 10 + 4, 312 for 20 + 5 and 1,000 for 32 + 8. With video packets of 1,316 bytes, the last two don't fit in a usual datagram.
-- **What is "the stated bound"?** SPEC.md states none, so the package does: with k packets and m parities, no parity is more than `8 * (1 + (m / 2) * (k - 1))` bytes longer than the block's longest packet, where `m / 2` rounds down.
-- **How much damage should the decoder notice?** SPEC.md speaks only of lost shards, so it checks only sizes. Where most packets are full length, one that arrives cut short nearly always gives a wrong packet and no failure. Checking that the rebuilt packets give the same parities again would catch nearly all of those, for about the cost of encoding. Flipped bits would take a spare parity, or a checksum, which changes the format.
-- **Should a bad parity be skipped when there are others?** The decoder uses the lowest parities, so one that's the wrong size makes the block `:damaged` even if k intact shards are there too, and higher parities never help. It could try the others, at the cost of more work on a damaged block.
-- **May k and m come from the network?** The package takes it that they don't, or that the caller limits them. A block of the largest code takes 3 GB before any shard has arrived, which would break rule 6. The alternative is a much lower limit in `Code.new`.
+- **Is a parity of the wrong size a contradiction, or damage?** It's taken as damage, as `repair` takes it: the datagram is kept, and its block proves damaged. Refusing it instead would save the block when the bad parity comes last, but would refuse good packets when it comes first.
+- **Should a damaged block be tried again when more of it arrives?** "Its missing packets stay missing" is taken to mean no. Nothing says which shard was bad, so a second try could hand over wrong packets. A missing packet's own datagram is still handed over.
 
 ## Rules that must always hold
 1. Any k different shards of a block of k packets give me all my packets back, byte for byte and at their original lengths.
@@ -14,8 +11,12 @@
 4. If I have too few shards, I'm told exactly how many more I need. A shard that arrives twice counts once.
 5. A schedule that was remembered gives the same packets as a new one, whatever was decoded before.
 6. Nothing that arrives from the network can crash my player, and a call that fails changes none of my shards.
+7. Whatever is lost, repeated or reordered, my player hears of each packet at most once, in order and with none skipped: exactly as sent, or as lost. It's never lost if it, or enough of its block, arrived before it was given up.
+8. No datagram that I send is over my limit.
+9. No datagram can crash my player, or grow the receiver's memory past a bound that its settings give.
 
 ## Other rules
+- The owner has settled these: a word is 8 bytes, the overhang bound is README.md's, there's no checksum or re-encoding, a repair uses the lowest parities alone, and no code is taken from the network.
 - A code has 1 to 2^26 sources and 0 to 2^26 parities. The upper limit keeps the overhang within a Size. Packets may have any length, including 0.
 - An exact repeat of a shard is ignored. A repeat with other bytes is refused as `:conflicting`, and the first stays. An index outside the code is refused as `:no_such_shard`. Either one makes `decode` fail.
 - Fewer than k shards are always too few, even where the packets are so short that a search could recover them.
@@ -24,3 +25,13 @@
 - `repair` rebuilds lost packets, and not lost parities.
 - A full decoder forgets the loss pattern that it has gone longest without seeing.
 - A decoder's workspace keeps the bytes of the last packets that it rebuilt, until they're overwritten or the decoder is dropped. No call returns them.
+
+### Streams
+- A stream's code has at most 255 shards, its limit is at most 65,507 bytes and has room for a one-byte packet, and its window is from k to 65,536. A packet may be as long as the limit, less the 20-byte header and the overhang bound, even if the code has no parities.
+- Packets are numbered from 0. A block ends at its kth packet or at a flush, and then gives its m parities. A block of c packets is encoded as c + m, so any c of its datagrams restore it.
+- The receiver repairs a block as soon as it has enough shards, and hands over each packet as soon as all the earlier ones have been handed over or reported lost.
+- A packet's datagram shows that packet, and a parity shows its block's last. Showing packet n gives up on missing packets up to n − window, and stopping waiting gives up on all that have been shown. Neighbours that one call gives up on make one run.
+- A packet that was reported lost is never handed over, but its datagram still helps to repair the rest of its block.
+- A datagram contradicts what's held if it has other bytes for a shard that's held or rebuilt, or if it disagrees about where a block begins or ends. The first to arrive stays. A refusal changes nothing.
+- A packet that's longer than the sender allows, or a parity that's too long or too short for any such packets, has a header that no sender would write, even if it's within the limit.
+- A block's packets are held until the receiver knows that the block has none left to hand over. Its parities are held until it's complete or proves damaged. After that they're too late to help, so one is ignored even if it differs from the first.
