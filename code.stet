@@ -39,6 +39,13 @@ pub fn Code.new(sources: Int, parities: Int) -> Code fails InvalidCode {
   Code { sources, parities }
 }
 
+// The code of a block that was closed early, after this many packets.
+internal fn Code.shortened(self, sources: Count) -> Code {
+  require 1 <= sources <= @sources
+
+  Code { sources, parities: @parities }
+}
+
 // The number of shards in a block. The sources are numbered from 0, and the parities follow them.
 pub fn Code.shards(self) -> Size {
   claim result == @sources + @parities

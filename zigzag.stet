@@ -9,6 +9,8 @@ pub module
 import ./block
 import ./code
 import ./decoder
+import ./sender
+import ./settings
 
 pub type Code = code.Code
 pub type Count = code.Count
@@ -22,3 +24,7 @@ pub type Decoder = decoder.Decoder
 pub type MaxSchedules = decoder.MaxSchedules
 pub type Shard = decoder.Shard
 pub type Unrecoverable = decoder.Unrecoverable
+
+pub type InvalidSettings = settings.InvalidSettings
+pub type Sender = sender.Sender
+pub type PacketTooLong = sender.PacketTooLong

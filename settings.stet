@@ -1,0 +1,43 @@
+// What the two ends of a stream agree on.
+
+import ./code { Code }
+
+pub const header_size = 20
+
+// A header has one byte for a shard's index.
+pub const max_shards = 255
+
+// The most that UDP can carry over IPv4.
+pub const max_limit = 65_507
+
+pub type Limit = Int where header_size < it <= max_limit
+
+// `limit` is the most bytes in a datagram, and `max_packet` the most in a packet.
+pub type Settings {
+  pub readonly code: Code,
+  pub readonly stream: u32,
+  pub readonly limit: Limit,
+  pub readonly max_packet: Size,
+} where code.sources + code.parities <= max_shards and 1 <= max_packet < limit - header_size
+
+// Each case has the number that was refused.
+pub type InvalidSettings = too_many_shards(Size) | limit_too_low(Int) | limit_too_high(Int)
+
+pub InvalidSettings is Shown {
+  fn text(self) -> Text {
+    match self {
+      :too_many_shards(shards) => "a stream's blocks can have {max_shards} shards, not {shards}"
+      :limit_too_low(limit) => "a limit of {limit} bytes leaves this code no room for a packet"
+      :limit_too_high(limit) => "a datagram can have {max_limit} bytes, not {limit}"
+    }
+  }
+}
+
+pub fn Settings.new(code: Code, stream: u32, limit: Int) -> Settings fails InvalidSettings {
+  if code.shards() > max_shards { fail :too_many_shards(code.shards()) }
+  if limit > max_limit { fail :limit_too_high(limit) }
+  overhead = header_size + code.max_overhang()
+  if limit <= overhead { fail :limit_too_low(limit) }
+
+  Settings { code, stream, limit, max_packet: limit - overhead }
+}
