@@ -20,6 +20,37 @@ pub data Header {
   index: u8,
 }
 
+// Why a datagram is refused. `conflicting` means that it contradicts one that the receiver holds.
+pub type Refused =
+  | over_limit
+  | cut
+  | padded
+  | other_stream(u32)
+  | other_code
+  | bad_header
+  | conflicting
+
+pub Refused is Shown {
+  fn text(self) -> Text {
+    match self {
+      :over_limit => "the datagram is over the limit"
+      :cut => "the datagram has been cut short"
+      :padded => "the datagram is longer than its header says"
+      :other_stream(stream) => "the datagram is from stream {stream}"
+      :other_code => "the datagram is from a sender with another code"
+      :bad_header => "no sender would write the datagram's header"
+      :conflicting => "the datagram contradicts one that's already here"
+    }
+  }
+}
+
+pub fn Header.is_parity(self) -> Bool { @count > 0 }
+
+// One more than the number of the last packet that the datagram shows to have been sent.
+pub fn Header.end(self) -> Int {
+  @first + if @is_parity() { Int(@count) } else { Int(@index) + 1 }
+}
+
 pub fn write(settings: Settings, header: Header, shard: [u8]) -> List<u8> {
   require shard.size <= settings.limit - header_size
 
@@ -35,4 +66,32 @@ pub fn write(settings: Settings, header: Header, shard: [u8]) -> List<u8> {
   bytes.put_be16(u16(shard.size))
   bytes.extend(shard)
   bytes
+}
+
+// Returns the header of a datagram that a sender with these settings could have written.
+pub fn read_header(settings: Settings, bytes: [u8]) -> Header fails Refused {
+  if bytes.size > settings.limit { fail :over_limit }
+  if bytes.size < header_size { fail :cut }
+  if bytes.load_be16(0) != magic { fail :bad_header }
+  if bytes.load_be32(4) != settings.stream { fail :other_stream(bytes.load_be32(4)) }
+  if bytes[2] != settings.code.sources or bytes[3] != settings.code.parities { fail :other_code }
+
+  size = Int(bytes.load_be16(18))
+  if bytes.size < header_size + size { fail :cut }
+  if bytes.size > header_size + size { fail :padded }
+
+  first = First.of(bytes.load_be64(8)) else fail :bad_header
+  header = Header { first, count: bytes[16], index: bytes[17] }
+  if not header.is_possible(settings, size) { fail :bad_header }
+  header
+}
+
+// Whether a sender could put this header on a shard of this size.
+fn Header.is_possible(self, settings: Settings, size: Size) -> Bool {
+  code = settings.code
+  if not @is_parity() { return @index < code.sources and size <= settings.max_packet }
+
+  @count <= code.sources
+    and @index < code.parities
+    and 0 <= size - code.shortened(@count).overhang(@index) <= settings.max_packet
 }
