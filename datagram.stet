@@ -46,10 +46,13 @@ pub Refused is Shown {
 
 pub fn Header.is_parity(self) -> Bool { @count > 0 }
 
-// One more than the number of the last packet that the datagram shows to have been sent.
-pub fn Header.end(self) -> Int {
-  @first + if @is_parity() { Int(@count) } else { Int(@index) + 1 }
+// How many packets the datagram shows its block to have.
+pub fn Header.extent(self) -> Size {
+  if @is_parity() { Int(@count) } else { Int(@index) + 1 }
 }
+
+// One more than the number of the last packet that the datagram shows to have been sent.
+pub fn Header.end(self) -> Int { @first + @extent() }
 
 pub fn write(settings: Settings, header: Header, shard: [u8]) -> List<u8> {
   require shard.size <= settings.limit - header_size

@@ -10,6 +10,8 @@ pub const max_shards = 255
 // The most that UDP can carry over IPv4.
 pub const max_limit = 65_507
 
+pub const max_window = 65_536
+
 pub type Limit = Int where header_size < it <= max_limit
 
 // `limit` is the most bytes in a datagram, and `max_packet` the most in a packet.
@@ -21,7 +23,11 @@ pub type Settings {
 } where code.sources + code.parities <= max_shards and 1 <= max_packet < limit - header_size
 
 // Each case has the number that was refused.
-pub type InvalidSettings = too_many_shards(Size) | limit_too_low(Int) | limit_too_high(Int)
+pub type InvalidSettings =
+  | too_many_shards(Size)
+  | limit_too_low(Int)
+  | limit_too_high(Int)
+  | bad_window(Int)
 
 pub InvalidSettings is Shown {
   fn text(self) -> Text {
@@ -29,6 +35,7 @@ pub InvalidSettings is Shown {
       :too_many_shards(shards) => "a stream's blocks can have {max_shards} shards, not {shards}"
       :limit_too_low(limit) => "a limit of {limit} bytes leaves this code no room for a packet"
       :limit_too_high(limit) => "a datagram can have {max_limit} bytes, not {limit}"
+      :bad_window(window) => "a window can be from one block to {max_window} packets, not {window}"
     }
   }
 }

@@ -8,7 +8,9 @@ pub module
 
 import ./block
 import ./code
+import ./datagram
 import ./decoder
+import ./receiver
 import ./sender
 import ./settings
 
@@ -28,3 +30,8 @@ pub type Unrecoverable = decoder.Unrecoverable
 pub type InvalidSettings = settings.InvalidSettings
 pub type Sender = sender.Sender
 pub type PacketTooLong = sender.PacketTooLong
+pub type Receiver = receiver.Receiver
+pub type Event = receiver.Event
+pub type Packet = receiver.Packet
+pub type Run = receiver.Run
+pub type Refused = datagram.Refused

@@ -1,0 +1,92 @@
+import zigzag { Code, Packet, Receiver, Run }
+import ./link { moved_to, new_receiver, send, with_last_byte_changed }
+
+test "a window is from one block to 65,536 packets" {
+  code = Code.new(3, 2)
+  expect Receiver.new(code, stream: 7, limit: 100, window: each(3, 65_536)) succeeds
+  expect Receiver.new(code, stream: 7, limit: 100, window: 2) fails :bad_window(2)
+  expect Receiver.new(code, stream: 7, limit: 100, window: 65_537) fails :bad_window(65_537)
+  expect Receiver.new(code, stream: 7, limit: 44, window: 6) fails :limit_too_low(44)
+}
+
+test "a packet is handed over once all the earlier ones have been" {
+  sent = send(5)
+  var receiver = new_receiver()
+  heard = [1, 0, 0, 4, 3, 4, 2, 1].map(n => sent.describe(receiver.receive(sent.datagrams[n])))
+  expect heard == ["", "0, 1", "", "", "", "", "2, 3, 4", ""]
+}
+
+test "a packet a window ahead gives up on the missing ones, in their places" {
+  sent = send(13)
+  var receiver = new_receiver()
+  heard = [2, 5, 6, 12, 7].map(n => sent.describe(receiver.receive(sent.datagrams[n])))
+  expect heard == ["", "", "lost 0-0", "lost 1-1, 2, lost 3-4, 5, 6", "7"]
+  expect sent.describe(receiver.stop_waiting()) == "lost 8-11, 12"
+}
+
+test "a parity shows its block's last packet" {
+  sent = send(8, flushes: [7])
+  var receiver = new_receiver()
+  expect sent.describe(receiver.receive(sent.parities[4])) == "lost 0-1"
+  expect sent.describe(receiver.stop_waiting()) == "lost 2-7"
+}
+
+test "stopping waiting gives up on what has been shown, and the stream goes on" {
+  sent = send(4)
+  var receiver = new_receiver()
+  expect receiver.stop_waiting().is_empty()
+  expect receiver.receive(sent.parities[0]).is_empty()
+  expect sent.describe(receiver.stop_waiting()) == "lost 0-2"
+  expect receiver.stop_waiting().is_empty()
+  expect receiver.receive(sent.datagrams[0]).is_empty()
+  expect receiver.receive(sent.datagrams[1]).is_empty()
+  expect sent.describe(receiver.receive(sent.datagrams[3])) == "3"
+}
+
+// test/stream.stet does this with a sender that really has sent a million packets.
+test "a viewer who joins late hears of one run of losses" {
+  sent = send(2)
+  first = each(999_999, 1 << 62)
+  var receiver = new_receiver()
+  expect receiver.receive(moved_to(first, sent.datagrams[0]))
+    == [:lost(Run { first: 0, last: first - 6 })]
+  expect receiver.stop_waiting() == [
+    :lost(Run { first: first - 5, last: first - 1 }),
+    :packet(Packet { number: first, bytes: sent.packets[0] }),
+  ]
+
+  expect receiver.receive(moved_to(first, sent.datagrams[1]))
+    == [:packet(Packet { number: first + 1, bytes: sent.packets[1] })]
+}
+
+test "a packet with other bytes is refused while the first is held" {
+  sent = send(3)
+  var receiver = new_receiver()
+  for n in [0, 2] {
+    _ = receiver.receive(sent.datagrams[n])
+    expect receiver.receive(with_last_byte_changed(sent.datagrams[n])) fails :conflicting
+  }
+
+  expect sent.describe(receiver.receive(sent.datagrams[1])) == "1, 2"
+  expect receiver.receive(with_last_byte_changed(sent.datagrams[2])).is_empty()
+}
+
+test "datagrams that disagree about a block's ends are refused, whichever comes second" {
+  whole = send(6)
+  short = send(6, flushes: [1])
+  (one, other) = each(
+    // One ends the first block at two packets, and the other doesn't.
+    (short.parities[0], whole.parities[1]),
+    (short.parities[0], whole.datagrams[2]),
+    // One begins a block at packet 2, and the other has that packet in the first block.
+    (short.datagrams[2], whole.datagrams[2]),
+    (short.datagrams[4], whole.parities[0]),
+    // One has packet 3 in a block that begins at 2, and the other begins a block there.
+    (short.datagrams[3], whole.datagrams[5]),
+  )
+
+  var receiver = new_receiver(), reversed = new_receiver()
+  expect receiver.receive(one).is_empty() and reversed.receive(other).is_empty()
+  expect receiver.receive(other) fails :conflicting
+  expect reversed.receive(one) fails :conflicting
+}
