@@ -4,6 +4,7 @@
 import sorted { Entry, SortedMap }
 import ./code { Code }
 import ./datagram { Header }
+import ./decoder { Decoder }
 import ./held { Held }
 
 // Each block's key is the number of its first packet. Every block that begins before `oldest` is
@@ -44,8 +45,10 @@ pub fn Backlog.contradicts(self, header: Header, shard: [u8]) -> Bool {
 
 pub fn Backlog.is_too_late(self, header: Header) -> Bool { header.first < @oldest }
 
-pub fn Backlog.add(edit self, header: Header, shard: [u8]) {
-  @blocks.get_or_insert(header.first, Held.new()).add(header, shard)
+pub fn Backlog.add(edit self, edit decoder: Decoder, header: Header, shard: [u8]) {
+  edit held = @blocks.get_or_insert(header.first, Held.new())
+  held.add(@code, header, shard)
+  held.repair_if_ready(edit decoder, @code)
 }
 
 // Drops the blocks that can't have a packet with this number or a higher one.
@@ -53,7 +56,7 @@ pub fn Backlog.forget_before(edit self, next: Int) {
   @oldest = max(@oldest, next - @code.sources + 1)
   if @latest_block(next) is some(entry) {
     end = entry.key + entry.value.extent()
-    @oldest = max(@oldest, if entry.value.is_closed and end <= next { end } else { entry.key })
+    @oldest = max(@oldest, if entry.value.is_closed() and end <= next { end } else { entry.key })
   }
 
   while @blocks.first() is some(entry) and entry.key < @oldest { _ = @blocks.pop_first() }

@@ -31,6 +31,16 @@ pub fn Block.new(code: Code) -> Block {
   Block { code, slots: List.filled(code.shards(), none), held: 0 }
 }
 
+// Makes a block of shards that were collected elsewhere, with a slot for each index.
+internal fn Block.of_slots(code: Code, take slots: List<List<u8>?>) -> Block {
+  require slots.size == code.sources + code.parities
+
+  held = slots.count(slot => slot is not none)
+  Block { code, slots, held }
+}
+
+internal fn Block.into_slots(take self) -> List<List<u8>?> { take @slots }
+
 // Keeps a shard, without copying it. Networks repeat packets, so an exact repeat is ignored. One
 // that differs is refused, since one of the two is damaged or belongs to another block.
 pub fn Block.add(edit self, index: Int, take bytes: List<u8>) fails Rejected {

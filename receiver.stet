@@ -3,11 +3,13 @@
 import ./backlog { Backlog }
 import ./code { Code }
 import ./datagram { Refused, read_header }
+import ./decoder { Decoder }
 import ./settings { InvalidSettings, Settings, header_size, max_window }
 
 pub type Receiver {
   settings: Settings,
   window: Size,
+  decoder: Decoder,
   backlog: Backlog,
   // The number of the first packet that the player hasn't heard of.
   next: Int = 0,
@@ -29,7 +31,7 @@ pub fn Receiver.new(code: Code, stream: u32, limit: Int, window: Int) -> Receive
   settings = Settings.new(code, stream, limit)
   if not (code.sources <= window <= max_window) { fail :bad_window(window) }
 
-  Receiver { settings, window, backlog: Backlog.new(code) }
+  Receiver { settings, window, decoder: Decoder.new(), backlog: Backlog.new(code) }
 }
 
 // Returns what the player can now hear, in order. A datagram that's refused changes nothing, and
@@ -40,7 +42,7 @@ pub fn Receiver.receive(edit self, datagram: [u8]) -> List<Event> fails Refused 
   if @backlog.contradicts(header, shard) { fail :conflicting }
   if @backlog.is_too_late(header) { return [] }
 
-  @backlog.add(header, shard)
+  @backlog.add(edit @decoder, header, shard)
   @shown = max(@shown, header.end())
   hand_over(edit @backlog, edit @next, @shown - @window)
 }

@@ -1,6 +1,8 @@
 // An erasure code that rebuilds lost packets with shifted XORs alone.
 //
-// A sender calls `Code.encode` on each block of packets, and sends the parities after them. A
+// To carry a stream, give its packets to a `Sender`, and the datagrams that arrive to a `Receiver`.
+//
+// To work a block at a time, call `Code.encode` on its packets, and send the parities after them. A
 // receiver that gets as many different shards as there were packets can have them all back, from
 // `Decoder.decode`, or by collecting the shards in a `Block` and calling `Decoder.repair`.
 
