@@ -1,0 +1,128 @@
+// Carries whole streams over bad links, and compares the receiver with a plain version that's
+// written from the rules alone. That one never reads a datagram, and never forgets one.
+
+import random
+import zigzag { Code, Event, Packet, Receiver, Run, Sender }
+
+// `own` is the number of the packet that a datagram carries, and is none for a parity.
+data Datagram { bytes: List<u8>, block: Size, own: Int? }
+data Span { first: Int, count: Size }
+data Stream { packets: List<List<u8>> = [], blocks: List<Span> = [], sent: List<Datagram> = [] }
+
+// Sends blocks that have these numbers of packets.
+fn send_blocks(edit rng: random.Rng, code: Code, limit: Int, counts: [Int]) -> Stream {
+  var sender = Sender.new(code, stream: 7, limit), stream = Stream {}
+  for block, count in counts {
+    stream.blocks.push(Span { first: stream.packets.size, count })
+    var parities = List<List<u8>>()
+    for _ in 0..count {
+      longest = sender.max_packet_size()
+      packet = rng.bytes([0, longest, rng.between(0, longest)][rng.below(3)])
+      datagrams = sender.send(packet)
+      stream.sent.push(Datagram { bytes: datagrams[0], block, own: stream.packets.size })
+      stream.packets.push(packet)
+      parities.extend(datagrams[1..])
+    }
+
+    parities += sender.flush()
+    expect parities.size == code.parities
+    for bytes in parities { stream.sent.push(Datagram { bytes, block, own: none }) }
+  }
+
+  expect stream.sent.all(datagram => datagram.bytes.size <= limit)
+  stream
+}
+
+type Plain { window: Int, arrived: Set<Int> = Set(), next: Int = 0, highest: Int = -1 }
+
+fn Plain.receive(edit self, stream: Stream, which: Int) -> List<Event> {
+  @arrived.add(which)
+  block = stream.blocks[stream.sent[which].block]
+  @highest = max(@highest, stream.sent[which].own else (block.first + block.count - 1))
+  @hand_over(stream, @highest - @window)
+}
+
+fn Plain.is_here(self, stream: Stream, number: Int) -> Bool {
+  block = stream.blocks.find_where(span => number < span.first + span.count) else return false
+  @arrived.any(which => stream.sent[which].own == number)
+    or @arrived.count(which => stream.sent[which].block == block) >= stream.blocks[block].count
+}
+
+fn Plain.hand_over(edit self, stream: Stream, given_up: Int) -> List<Event> {
+  var events = List<Event>()
+  loop {
+    if @is_here(stream, @next) {
+      events.push(:packet(Packet { number: @next, bytes: stream.packets[@next] }))
+    } else if @next > given_up {
+      return events
+    } else if events.last() is some(:lost(run)) {
+      events[events.size - 1] = :lost(Run { first: run.first, last: @next })
+    } else {
+      events.push(:lost(Run { first: @next, last: @next }))
+    }
+
+    @next += 1
+  }
+}
+
+// Each step is a datagram's position in `stream.sent`, or none to stop waiting.
+fn compare(code: Code, limit: Int, window: Int, stream: Stream, steps: [Int?]) {
+  var receiver = Receiver.new(code, stream: 7, limit, window), plain = Plain { window }
+  for step in steps + [none] {
+    if step is some(which) {
+      expect receiver.receive(stream.sent[which].bytes) == plain.receive(stream, which)
+    } else {
+      expect receiver.stop_waiting() == plain.hand_over(stream, plain.highest)
+    }
+  }
+}
+
+// Each datagram arrives up to three times, and up to `delay` places late.
+fn any_steps(edit rng: random.Rng, datagrams: Size, delay: Size) -> List<Int?> {
+  loss = rng.float() * 0.6
+  var timed = List<(Int, Int?)>()
+  for which in 0..datagrams {
+    for _ in 0..if rng.below(5) == 0 { 3 } else { 1 } {
+      if not rng.chance(loss) { timed.push((which + rng.between(0, delay), which)) }
+    }
+
+    if rng.below(20) == 0 { timed.push((which, none)) }
+  }
+
+  timed.sorted_by(((time, _)) => time).map(((_, step)) => step)
+}
+
+fn compare_any_stream(edit rng: random.Rng, code: Code, blocks: Size) {
+  limit = 20 + code.max_overhang() + rng.between(1, 80)
+  window = code.sources + rng.below(3 * code.sources)
+  counts = List.filled_by(blocks, _ => if rng.below(2) == 0 {
+    code.sources
+  } else {
+    rng.between(1, code.sources)
+  })
+
+  stream = send_blocks(edit rng, code, limit, counts)
+  compare(code, limit, window, stream, any_steps(edit rng, stream.sent.size, rng.below(4 * window)))
+}
+
+test "generated streams match the plain version" (seed: Int) {
+  var rng = random.new(seed)
+  compare_any_stream(edit rng, Code.new(rng.between(1, 7), rng.between(0, 5)), blocks: 12)
+}
+
+test "streams with the largest codes match the plain version" {
+  var rng = random.new(each(0..3))
+  (sources, parities) = each((255, 0), (254, 1), (200, 55), (128, 127), (1, 254))
+  compare_any_stream(edit rng, Code.new(sources, parities), blocks: 2)
+}
+
+test "every four steps of a small stream match the plain version" {
+  var rng = random.new(1)
+  code = Code.new(3, 2)
+  stream = send_blocks(edit rng, code, 50, each([2, 3], [3, 1], [1, 1, 2]))
+  choices = stream.sent.size + 1
+  for n in 0..choices.pow(4) {
+    digits = List.filled_by(4, place => n / choices.pow(place) % choices)
+    compare(code, 50, 3, stream, digits.map(digit => if digit == 0 { none } else { digit - 1 }))
+  }
+}
