@@ -69,6 +69,12 @@ internal fn Code.overhang(self, parity: Count) -> Size {
   word_size * (1 + slope_of(parity).abs() * (@sources - 1))
 }
 
+// No parity of a block, even a short one, overhangs by more than the whole code's bound.
+pub proof fn overhang_is_bounded(code: Code, sources: Int, parity: Int) {
+  require 1 <= sources <= code.sources and 0 <= parity < code.parities
+  claim 8 <= 8 + 8 * spread(sources, parity) <= code.max_overhang()
+}
+
 // The offset in bytes at which a packet starts in a parity. A parity whose slope is negative starts
 // with the last packet.
 internal fn Code.offset(self, parity: Count, source: Count) -> Size {

@@ -1,5 +1,6 @@
 // A datagram is a header and then one shard. README.md gives the header's layout.
 
+import ./format { spread }
 import ./settings { Settings, header_size }
 
 // "Z", and then the layout's version.
@@ -56,6 +57,8 @@ pub fn Header.end(self) -> Int { @first + @extent() }
 
 pub fn write(settings: Settings, header: Header, shard: [u8]) -> List<u8> {
   require shard.size <= settings.limit - header_size
+  claim result.size == 20 + shard.size and has_header(result, settings, header)
+  claim result[20..] == shard
 
   var bytes = List<u8>()
   bytes.reserve_exact(header_size + shard.size)
@@ -73,6 +76,12 @@ pub fn write(settings: Settings, header: Header, shard: [u8]) -> List<u8> {
 
 // Returns the header of a datagram that a sender with these settings could have written.
 pub fn read_header(settings: Settings, bytes: [u8]) -> Header fails Refused {
+  claim never panics
+  claim if succeeds { is_datagram(bytes, settings, result) }
+  claim every header: Header {
+    if is_datagram(bytes, settings, header) { succeeds and result == header }
+  }
+
   if bytes.size > settings.limit { fail :over_limit }
   if bytes.size < header_size { fail :cut }
   if bytes.load_be16(0) != magic { fail :bad_header }
@@ -91,10 +100,45 @@ pub fn read_header(settings: Settings, bytes: [u8]) -> Header fails Refused {
 
 // Whether a sender could put this header on a shard of this size.
 fn Header.is_possible(self, settings: Settings, size: Size) -> Bool {
+  claim result == @fits(settings, size)
+
   code = settings.code
   if not @is_parity() { return @index < code.sources and size <= settings.max_packet }
 
   @count <= code.sources
     and @index < code.parities
     and 0 <= size - code.shortened(@count).overhang(@index) <= settings.max_packet
+}
+
+// The claims are written in terms of these definitions.
+
+// Whether a sender with these settings could have written the bytes, with this header.
+pub spec fn is_datagram(bytes: [u8], settings: Settings, header: Header) -> Bool {
+  bytes.size <= settings.limit
+    and has_header(bytes, settings, header)
+    and header.fits(settings, bytes.size - 20)
+}
+
+// The layout in README.md.
+pub spec fn has_header(bytes: [u8], settings: Settings, header: Header) -> Bool {
+  bytes.size >= 20
+    and bytes.load_be16(0) == 0x5A01
+    and bytes[2] == settings.code.sources
+    and bytes[3] == settings.code.parities
+    and bytes.load_be32(4) == settings.stream
+    and bytes.load_be64(8) == header.first
+    and bytes[16] == header.count
+    and bytes[17] == header.index
+    and bytes.load_be16(18) == bytes.size - 20
+}
+
+// Whether the code has such a shard, and packets that are allowed could give it this size.
+pub spec fn Header.fits(self, settings: Settings, size: Int) -> Bool {
+  if @count == 0 {
+    return @index < settings.code.sources and size <= settings.max_packet
+  }
+
+  @count <= settings.code.sources
+    and @index < settings.code.parities
+    and 0 <= size - 8 - 8 * spread(@count, @index) <= settings.max_packet
 }

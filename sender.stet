@@ -1,11 +1,15 @@
 // Turns a stream's packets into datagrams.
 
-import ./code { Code }
-import ./datagram { First, Header, write }
-import ./settings { InvalidSettings, Settings }
+import ./code { Code, overhang_is_bounded }
+import ./datagram { First, Header, is_datagram, write }
+import ./format { is_parity }
+import ./settings { InvalidSettings, Settings, are_allowed }
 
 // `packets` are those of the block that's open, and `first` is the number that it begins at.
 pub type Sender { settings: Settings, first: First = 0, packets: List<List<u8>> = [] }
+  claim @packets.size < @settings.code.sources
+  claim every packet in @packets { packet.size <= @settings.max_packet }
+  claim every method { @settings == old @settings }
 
 pub data PacketTooLong { size: Size, max: Size }
 
@@ -17,14 +21,48 @@ pub PacketTooLong is Shown {
 
 // The receiver needs the same code, stream number and limit, which is the most bytes in a datagram.
 pub fn Sender.new(code: Code, stream: u32, limit: Int) -> Sender fails InvalidSettings {
+  claim never panics
+  claim succeeds == are_allowed(code, limit)
+  claim if succeeds {
+    result.settings == Settings.new(code, stream, limit)
+      and result.first == 0
+      and result.packets.is_empty()
+  }
+
   Sender { settings: Settings.new(code, stream, limit) }
 }
 
 // The most bytes that a packet may have, so that its block's parities are within the limit too.
-pub fn Sender.max_packet_size(self) -> Size { @settings.max_packet }
+pub fn Sender.max_packet_size(self) -> Size {
+  claim result == @settings.limit - 20 - @settings.code.max_overhang()
+
+  @settings.max_packet
+}
 
 // Returns the packet's datagram, followed by its block's parities if it fills the block.
 pub fn Sender.send(edit self, packet: [u8]) -> List<List<u8>> fails PacketTooLong {
+  claim never panics except [numbers_ran_out]
+  claim before numbers_ran_out() { old @first > (1 << 62) - 255 }
+  claim terminates
+  claim fails == (packet.size > @max_packet_size())
+  claim if fails { identical(self, old self) }
+  claim if succeeds {
+    every datagram in result { datagram.size <= @settings.limit }
+  }
+
+  spec block = old @packets + [packet]
+  claim if succeeds {
+    not result.is_empty()
+      and has_packet(result[0], @settings, old @first, block.size - 1, packet)
+      and if block.size < @settings.code.sources {
+        result.size == 1 and @first == old @first and @packets == block
+      } else {
+        are_parities(result[1..], @settings, old @first, block)
+          and @first == old @first + block.size
+          and @packets.is_empty()
+      }
+  }
+
   if packet.size > @max_packet_size() {
     fail PacketTooLong { size: packet.size, max: @max_packet_size() }
   }
@@ -32,30 +70,100 @@ pub fn Sender.send(edit self, packet: [u8]) -> List<List<u8>> fails PacketTooLon
   header = Header { first: @first, count: 0, index: u8(@packets.size) }
   var datagrams: List<List<u8>> = [write(@settings, header, packet)]
   @packets.push(copy packet)
-  if @packets.size == @settings.code.sources { datagrams.append(@flush()) }
+  if @packets.size == @settings.code.sources {
+    datagrams.append(close(@settings, edit @first, edit @packets))
+  }
+
   datagrams
 }
 
 // Closes the block early, and returns its parities. An empty block has none.
 pub fn Sender.flush(edit self) -> List<List<u8>> {
-  count = @packets.size
-  if count == 0 { return [] }
+  claim never panics except [numbers_ran_out]
+  claim before numbers_ran_out() { old @first > (1 << 62) - 255 }
+  claim terminates
+  claim every datagram in result { datagram.size <= @settings.limit }
+  claim @first == old @first + old @packets.size and @packets.is_empty()
+  claim if old @packets.is_empty() {
+    result.is_empty()
+  } else {
+    are_parities(result, @settings, old @first, old @packets)
+  }
+
+  if @packets.is_empty() { [] } else { close(@settings, edit @first, edit @packets) }
+}
+
+// Returns the datagrams of a block's parities, and begins the next block.
+fn close(settings: Settings, edit first: First, edit packets: List<List<u8>>) -> List<List<u8>> {
+  require 1 <= packets.size <= settings.code.sources
+  proved require every packet in packets { packet.size <= settings.max_packet }
+  claim never panics except [numbers_ran_out]
+  claim before numbers_ran_out() { old first > (1 << 62) - 255 }
+  claim are_parities(result, settings, old first, old packets)
+  claim first == old first + old packets.size and packets.is_empty()
 
   // A short block has a code of its own, whose overhang is no greater.
-  parities = @settings.code.shortened(count).encode(@packets) catch _ {
+  count = packets.size
+  parities = settings.code.shortened(count).encode(packets) catch _ {
     panic("the code was made for these packets")
   }
 
   var datagrams = List<List<u8>>()
   for index, parity in parities {
-    header = Header { first: @first, count: u8(count), index: u8(index) }
-    datagrams.push(write(@settings, header, parity))
+    invariant datagrams.size == index
+    invariant every done, bytes in datagrams { has_parity(bytes, settings, first, packets, done) }
+
+    proof overhang_is_bounded(settings.code, count, index)
+
+    header = Header { first, count: u8(count), index: u8(index) }
+    datagrams.push(write(settings, header, parity))
   }
 
-  @first = First.of(@first + count) else numbers_ran_out()
-  @packets.clear()
+  first = First.of(first + count) else numbers_ran_out()
+  packets.clear()
   datagrams
 }
 
 // This takes 2^62 packets, which is over a century of one every nanosecond.
 fn numbers_ran_out() -> never { panic("the stream has run out of packet numbers") }
+
+// The claims are written in terms of these definitions.
+
+// Whether the bytes are the datagram of the packet at this index in the block that begins at
+// `first`.
+pub spec fn has_packet(
+  bytes: [u8],
+  settings: Settings,
+  first: First,
+  index: Int,
+  packet: [u8],
+) -> Bool {
+  0 <= index < settings.code.sources
+    and is_datagram(bytes, settings, Header { first, count: 0, index: u8(index) })
+    and bytes[20..] == packet
+}
+
+// Whether the bytes are the datagram of this parity of a block.
+pub spec fn has_parity(
+  bytes: [u8],
+  settings: Settings,
+  first: First,
+  packets: [[u8]],
+  index: Int,
+) -> Bool {
+  1 <= packets.size <= settings.code.sources
+    and 0 <= index < settings.code.parities
+    and is_datagram(bytes, settings, Header { first, count: u8(packets.size), index: u8(index) })
+    and is_parity(packets, index, bytes[20..])
+}
+
+// Whether these are the datagrams of all of a block's parities, in order.
+pub spec fn are_parities(
+  datagrams: [[u8]],
+  settings: Settings,
+  first: First,
+  packets: [[u8]],
+) -> Bool {
+  datagrams.size == settings.code.parities
+    and every index, bytes in datagrams { has_parity(bytes, settings, first, packets, index) }
+}

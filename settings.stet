@@ -21,6 +21,7 @@ pub type Settings {
   pub readonly limit: Limit,
   pub readonly max_packet: Size,
 } where code.sources + code.parities <= max_shards and 1 <= max_packet < limit - header_size
+  claim @max_packet == @limit - 20 - @code.max_overhang()
 
 // Each case has the number that was refused.
 pub type InvalidSettings =
@@ -41,10 +42,21 @@ pub InvalidSettings is Shown {
 }
 
 pub fn Settings.new(code: Code, stream: u32, limit: Int) -> Settings fails InvalidSettings {
+  claim never panics
+  claim succeeds == are_allowed(code, limit)
+  claim if succeeds {
+    result.code == code and result.stream == stream and result.limit == limit
+  }
+
   if code.shards() > max_shards { fail :too_many_shards(code.shards()) }
   if limit > max_limit { fail :limit_too_high(limit) }
   overhead = header_size + code.max_overhang()
   if limit <= overhead { fail :limit_too_low(limit) }
 
   Settings { code, stream, limit, max_packet: limit - overhead }
+}
+
+// The claims are written in terms of this definition.
+pub spec fn are_allowed(code: Code, limit: Int) -> Bool {
+  code.sources + code.parities <= 255 and 20 + code.max_overhang() + 1 <= limit <= 65_507
 }
