@@ -1,34 +1,77 @@
 // The blocks that may still have packets to hand over. They're kept in order, so that crossing a
 // gap between two of them takes one step, however many packets were lost there.
 
+part proofs/backlog
+
 import sorted { Entry, SortedMap }
-import ./code { Code }
 import ./datagram { Header }
-import ./decoder { Decoder }
+import ./decoder { Decoder, count_is_full }
 import ./held { Held }
+import ./rows { out_of_memory }
+import ./settings { Settings, max_shards, max_window }
 
 // Each block's key is the number of its first packet. Every block that begins before `oldest` is
 // finished with.
-pub type Backlog { code: Code, blocks: SortedMap<Int, Held>, oldest: Int = 0 }
+pub type Backlog {
+  pub readonly settings: Settings,
+  blocks: SortedMap<Int, Held>,
+  pub readonly oldest: Int = 0,
+}
+  claim @blocks.is_valid() and @oldest >= 0
+  claim every entry in @blocks.entries() {
+    @oldest <= entry.key <= 1 << 62
+      and entry.value.is_valid(@settings)
+      and entry.value.extent() >= 1
+  }
 
-pub fn Backlog.new(code: Code) -> Backlog { Backlog { code, blocks: SortedMap.new() } }
+  // No packet is in two blocks.
+  claim every one in @blocks.entries() {
+    every other in @blocks.entries() { other.key <= one.key or end_of(one) <= other.key }
+  }
+
+pub fn Backlog.new(settings: Settings) -> Backlog { Backlog { settings, blocks: SortedMap.new() } }
+
+pub fn Backlog.count_blocks(self) -> Int { @blocks.size }
 
 // Blocks don't overlap, so this is the only one that can have the packet with this number.
 fn Backlog.latest_block(self, number: Int) -> read Entry<Int, Held>? {
+  claim never panics
+  claim if result is some(latest) { latest.key <= number and @blocks.entries().has(latest) }
+
+  claim every entry in @blocks.entries() {
+    entry.key > number or (result is some(latest) and entry.key <= latest.key)
+  }
+
   var entries = @blocks.iter().at_most(number).descending()
   entries.next()
 }
 
 pub fn Backlog.packet(self, number: Int) -> [u8]? {
+  claim never panics
+  claim (result is not none) == @has(number)
+  claim if result is some(bytes) { @holds(number, bytes) }
+
   entry = try @latest_block(number)
   entry.value.packet(number - entry.key)
 }
 
 // Returns the number of the first packet in `start..end` that's here, or else `end`.
 pub fn Backlog.find_packet(self, start: Int, end: Int) -> Int {
-  for entry in @blocks.iter().at_least(@latest_block(start)?.key else start) {
+  require start <= end
+  claim never panics
+  claim start <= result <= end and (result == end or @has(result))
+  claim every number in start..result { not @has(number) }
+
+  from = @latest_block(start)?.key else start
+  for entry in @blocks.iter().at_least(from) {
+    invariant every other in @blocks.entries() {
+      _rest.entries().has(other) or lacks(other, start, end)
+    }
+
     if entry.key >= end { break }
     for number in max(start, entry.key)..min(end, entry.key + entry.value.extent()) {
+      invariant lacks(entry, start, number)
+
       if entry.value.packet(number - entry.key) is not none { return number }
     }
   }
@@ -38,6 +81,9 @@ pub fn Backlog.find_packet(self, start: Int, end: Int) -> Int {
 
 // Whether a datagram disagrees with its own block, or puts a packet in two blocks.
 pub fn Backlog.contradicts(self, header: Header, shard: [u8]) -> Bool {
+  claim never panics
+  claim result == any entry in @blocks.entries() { clashes(entry, header, shard) }
+
   entry = @latest_block(header.end() - 1) else return false
   if entry.key == header.first { return entry.value.contradicts(header, shard) }
   entry.key + entry.value.extent() > header.first
@@ -46,18 +92,89 @@ pub fn Backlog.contradicts(self, header: Header, shard: [u8]) -> Bool {
 pub fn Backlog.is_too_late(self, header: Header) -> Bool { header.first < @oldest }
 
 pub fn Backlog.add(edit self, edit decoder: Decoder, header: Header, shard: [u8]) {
-  edit held = @blocks.get_or_insert(header.first, Held.new())
-  held.add(@code, header, shard)
-  held.repair_if_ready(edit decoder, @code)
+  proved require @count_blocks() < max_window + max_shards
+  proved require not @contradicts(header, shard) and not @is_too_late(header)
+  proved require header.fits(@settings, shard.size) and shard.size <= @settings.limit - 20
+  claim never panics except [out_of_memory, count_is_full]
+  claim out_of_memory never called
+  claim before count_is_full() { old decoder.schedules_built == 1 << 56 }
+  claim @settings == old @settings and @oldest == old @oldest
+  claim every end: Int {
+    if (old self).ends_by(end) { @ends_by(max(end, header.end())) }
+  }
+
+  if not @blocks.has(header.first) { begin_block(edit @blocks, header.first) }
+  edit held = @blocks.get(header.first) else panic("the block has been begun")
+  held.add(edit decoder, @settings, header, shard)
+}
+
+// This is a function of its own so that the prover can see that the map never fills up.
+fn begin_block(edit blocks: SortedMap<Int, Held>, first: Int) {
+  require blocks.size < max_window + max_shards
+  proved require blocks.is_valid()
+  claim never panics
+
+  _ = blocks.put(first, Held.new())
 }
 
 // Drops the blocks that can't have a packet with this number or a higher one.
 pub fn Backlog.forget_before(edit self, next: Int) {
-  @oldest = max(@oldest, next - @code.sources + 1)
-  if @latest_block(next) is some(entry) {
-    end = entry.key + entry.value.extent()
-    @oldest = max(@oldest, if entry.value.is_closed() and end <= next { end } else { entry.key })
+  require next >= 0
+  claim never panics
+  claim terminates
+  claim @settings == old @settings
+  claim max(old @oldest, next - @settings.code.sources + 1) <= @oldest <= max(old @oldest, next)
+  claim every entry in @blocks.entries() { (old self).blocks.entries().has(entry) }
+  claim every entry in (old self).blocks.entries() {
+    entry.key < @oldest or @blocks.entries().has(entry)
   }
 
-  while @blocks.first() is some(entry) and entry.key < @oldest { _ = @blocks.pop_first() }
+  var oldest = max(@oldest, next - @settings.code.sources + 1)
+  if @latest_block(next) is some(entry) {
+    end = entry.key + entry.value.extent()
+    oldest = max(oldest, if entry.value.is_closed() and end <= next { end } else { entry.key })
+  }
+
+  while @blocks.first() is some(entry) and entry.key < oldest { _ = @blocks.pop_first() }
+  @oldest = oldest
+}
+
+// The claims are written in terms of these definitions.
+
+spec fn end_of(entry: Entry<Int, Held>) -> Int { entry.key + entry.value.extent() }
+
+spec fn lacks(entry: Entry<Int, Held>, start: Int, end: Int) -> Bool {
+  every number in start..end {
+    not (entry.key <= number < end_of(entry)) or entry.value.packet(number - entry.key) is none
+  }
+}
+
+spec fn clashes(entry: Entry<Int, Held>, header: Header, shard: [u8]) -> Bool {
+  if entry.key == header.first { return entry.value.contradicts(header, shard) }
+  entry.key < header.end() and header.first < end_of(entry)
+}
+
+// Whether the packet with this number has arrived or been rebuilt, and hasn't been dropped.
+pub spec fn Backlog.has(self, number: Int) -> Bool {
+  any entry in @blocks.entries() {
+    entry.key <= number < end_of(entry) and entry.value.packet(number - entry.key) is not none
+  }
+}
+
+pub spec fn Backlog.holds(self, number: Int, bytes: [u8]) -> Bool {
+  any entry in @blocks.entries() {
+    entry.key <= number < end_of(entry) and entry.value.packet(number - entry.key) == some(bytes)
+  }
+}
+
+// Whether no block is known to have a packet with this number or a higher one.
+pub spec fn Backlog.ends_by(self, end: Int) -> Bool {
+  every entry in @blocks.entries() { end_of(entry) <= end }
+}
+
+// Whether it has at most this many blocks, this many packets' slots and this many shards.
+pub spec fn Backlog.is_at_most(self, count: Int) -> Bool {
+  @count_blocks() <= count
+    and @blocks.entries().sum(entry => entry.value.extent()) <= count
+    and @blocks.entries().sum(entry => entry.value.shards_here()) <= count
 }

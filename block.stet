@@ -5,7 +5,7 @@ part proofs/block
 
 import ./ascending { ascends }
 import ./code { Code }
-import ./format { is_shard, parity_size }
+import ./format { is_shard, parity_size, slides_are_within_spread }
 
 pub type Block { pub readonly code: Code, slots: List<List<u8>?>, held: Size }
   where slots.size == code.sources + code.parities
@@ -34,12 +34,17 @@ pub fn Block.new(code: Code) -> Block {
 // Makes a block of shards that were collected elsewhere, with a slot for each index.
 internal fn Block.of_slots(code: Code, take slots: List<List<u8>?>) -> Block {
   require slots.size == code.sources + code.parities
+  claim result.code == code and result.slots == old slots
 
   held = slots.count(slot => slot is not none)
   Block { code, slots, held }
 }
 
-internal fn Block.into_slots(take self) -> List<List<u8>?> { take @slots }
+internal fn Block.into_slots(take self) -> List<List<u8>?> {
+  claim result == old @slots
+
+  take @slots
+}
 
 // Keeps a shard, without copying it. Networks repeat packets, so an exact repeat is ignored. One
 // that differs is refused, since one of the two is damaged or belongs to another block.
@@ -119,6 +124,11 @@ pub spec fn Block.shards_here(self) -> Int { @slots.count(slot => slot is not no
 pub spec fn Block.keeps_all_of(self, earlier: Block) -> Bool {
   @code == earlier.code
     and every index, slot in earlier.slots { slot is none or @slots[index] == slot }
+}
+
+// Whether no shard is longer than this.
+pub spec fn Block.is_within(self, size: Int) -> Bool {
+  every index in 0..@code.shards() { @contents(index).size <= size }
 }
 
 // Whether every shard that's here is intact, and was sent for these packets.

@@ -228,7 +228,7 @@ fn Decoder.remember(edit self, loss: Loss) -> Size {
 }
 
 // This takes 2^56 schedules, which is two thousand years of one every microsecond.
-fn count_is_full() -> never { panic("the count of schedules has overflowed") }
+pub fn count_is_full() -> never { panic("the count of schedules has overflowed") }
 
 // Adds the lost packets to the block: all of them, or none.
 fn rebuild(edit block: Block, schedule: Schedule, edit rows: Rows) fails Unrecoverable {

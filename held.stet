@@ -1,10 +1,11 @@
 // What a receiver holds of one block. A Block can't do this job, since its code is fixed, and a
 // flush may have ended the block at any packet.
 
-import ./block { Block }
-import ./code { Code }
+import ./block { Block, repair_adds_nothing_longer }
 import ./datagram { Header }
-import ./decoder { Decoder }
+import ./decoder { Decoder, count_is_full }
+import ./rows { out_of_memory }
+import ./settings { Settings }
 
 type Slots = List<List<u8>?>
 
@@ -41,13 +42,30 @@ pub fn Held.contradicts(self, header: Header, shard: [u8]) -> Bool {
 }
 
 // Keeps a shard that doesn't contradict the others, if it's new and may be of use.
-pub fn Held.add(edit self, code: Code, header: Header, shard: [u8]) {
+pub fn Held.add(edit self, edit decoder: Decoder, settings: Settings, header: Header, shard: [u8]) {
+  proved require @is_valid(settings) and not @contradicts(header, shard)
+  proved require header.fits(settings, shard.size) and shard.size <= settings.limit - 20
+  claim never panics except [out_of_memory, count_is_full]
+  claim out_of_memory never called
+  claim before count_is_full() { old decoder.schedules_built == 1 << 56 }
+  claim @is_valid(settings) and @extent() == max((old self).extent(), header.extent())
+
+  @keep(settings, header, shard)
+  if @stage == :collecting and @shards_here() >= @extent() { @repair(edit decoder, settings) }
+}
+
+fn Held.keep(edit self, settings: Settings, header: Header, shard: [u8]) {
+  proved require @is_valid(settings) and not @contradicts(header, shard)
+  proved require header.fits(settings, shard.size) and shard.size <= settings.limit - 20
+  claim never panics
+  claim @is_within(settings) and @extent() == max((old self).extent(), header.extent())
+
   @packets.grow_to(header.extent(), none)
   if not header.is_parity() {
     fill(edit @packets[header.index], shard)
   } else if @stage != :tried {
     @stage = :collecting
-    @parities.grow_to(code.parities, none)
+    @parities.grow_to(settings.code.parities, none)
     fill(edit @parities[header.index], shard)
   }
 }
@@ -56,19 +74,30 @@ fn fill(edit slot: List<u8>?, shard: [u8]) {
   if slot is none { slot = copy shard }
 }
 
-pub fn Held.repair_if_ready(edit self, edit decoder: Decoder, code: Code) {
-  count = @extent()
-  if @stage != :collecting or count_full(@packets) + count_full(@parities) < count { return }
+fn Held.repair(edit self, edit decoder: Decoder, settings: Settings) {
+  proved require @is_within(settings) and @stage == :collecting and @shards_here() >= @extent() >= 1
+  claim never panics except [out_of_memory, count_is_full]
+  claim out_of_memory never called
+  claim before count_is_full() { old decoder.schedules_built == 1 << 56 }
+  claim @is_valid(settings) and @extent() == (old self).extent()
 
+  count = @extent()
   var slots = replace(edit @packets, [])
   slots.append(replace(edit @parities, []))
-  var block = Block.of_slots(code.shortened(count), slots)
+  var block = Block.of_slots(settings.code.shortened(count), slots)
+  spec arrived = block
+  prove arrived.is_within(settings.limit - 20)
 
   // A damaged block's missing packets stay missing. Nothing says which shard is bad, so trying
   // again with more of them could rebuild wrong packets.
-  decoder.repair(edit block) catch e {
+  {
+    decoder.repair(edit block)
+    proof repair_adds_nothing_longer(arrived, block, settings.limit - 20)
+  } catch e {
     if e is :too_few(_) { panic("the shards have been counted") }
   }
+
+  prove every source in 0..count { block.contents(source).size <= settings.limit - 20 }
 
   @stage = :tried
   @packets = block.into_slots()
@@ -76,4 +105,27 @@ pub fn Held.repair_if_ready(edit self, edit decoder: Decoder, code: Code) {
   @packets.shrink_to_fit()
 }
 
-fn count_full(slots: [List<u8>?]) -> Int { slots.count(slot => slot is not none) }
+pub fn Held.shards_here(self) -> Int {
+  @packets.count(slot => slot is not none) + @parities.count(slot => slot is not none)
+}
+
+// The claims are written in terms of these definitions.
+
+// Between calls, a block that has enough shards has had its repair.
+pub spec fn Held.is_valid(self, settings: Settings) -> Bool {
+  @is_within(settings) and (@stage != :collecting or @shards_here() < @extent())
+}
+
+// It has no more slots than the code has shards, and each shard would fit in a datagram.
+pub spec fn Held.is_within(self, settings: Settings) -> Bool {
+  @packets.size <= settings.code.sources
+    and @parities.size == (if @stage == :collecting { settings.code.parities } else { 0 })
+    and are_at_most(@packets, settings.limit - 20)
+    and are_at_most(@parities, settings.limit - 20)
+}
+
+spec fn are_at_most(slots: [List<u8>?], size: Int) -> Bool {
+  every slot in slots {
+    if slot is some(bytes) { bytes.size <= size }
+  }
+}

@@ -1,13 +1,13 @@
 // Turns datagrams, in any order, back into a stream of packets.
 
-import ./backlog { Backlog }
+import ./backlog { Backlog, is_bounded }
 import ./code { Code }
 import ./datagram { Refused, read_header }
-import ./decoder { Decoder }
-import ./settings { InvalidSettings, Settings, header_size, max_window }
+import ./decoder { Decoder, count_is_full }
+import ./rows { out_of_memory }
+import ./settings { InvalidSettings, Settings, are_allowed, header_size, max_window }
 
 pub type Receiver {
-  settings: Settings,
   window: Size,
   decoder: Decoder,
   backlog: Backlog,
@@ -16,6 +16,15 @@ pub type Receiver {
   // One more than the number of the highest packet that's known to have been sent.
   shown: Int = 0,
 }
+  claim @backlog.settings.code.sources <= @window <= 65_536
+  claim every method {
+    @window == old @window and @backlog.settings == old @backlog.settings
+  }
+  claim 0 <= @next <= @shown <= (1 << 62) + 255 and @shown - @window <= @next
+  claim @next - @backlog.settings.code.sources < @backlog.oldest <= @next
+  claim @backlog.ends_by(@shown)
+  // No packet is kept waiting once all the earlier ones have been heard of.
+  claim not @backlog.has(@next)
 
 // What the player hears: a packet, or a run of packets that will never be handed over.
 pub type Event = packet(Packet) | lost(Run)
@@ -28,16 +37,34 @@ pub data Run { first: Int, last: Int }
 // sent, the receiver gives up on missing packets numbered n - window or lower.
 pub fn Receiver.new(code: Code, stream: u32, limit: Int, window: Int) -> Receiver
     fails InvalidSettings {
+  claim never panics
+  claim succeeds == (are_allowed(code, limit) and code.sources <= window <= 65_536)
+  claim if succeeds {
+    result.backlog.settings == Settings.new(code, stream, limit)
+      and result.window == window
+      and result.next == 0
+      and result.shown == 0
+  }
+
   settings = Settings.new(code, stream, limit)
   if not (code.sources <= window <= max_window) { fail :bad_window(window) }
 
-  Receiver { settings, window, decoder: Decoder.new(), backlog: Backlog.new(code) }
+  Receiver { window, decoder: Decoder.new(), backlog: Backlog.new(settings) }
 }
 
 // Returns what the player can now hear, in order. A datagram that's refused changes nothing, and
 // nor does an exact repeat, or one that's too late to help.
 pub fn Receiver.receive(edit self, datagram: [u8]) -> List<Event> fails Refused {
-  header = read_header(@settings, datagram)
+  claim never panics except [out_of_memory, count_is_full]
+  claim out_of_memory never called
+  claim before count_is_full() { old @decoder.schedules_built == 1 << 56 }
+  claim terminates
+  claim if fails { identical(self, old self) }
+  claim if succeeds { are_in_order(result, old @next, @next) }
+
+  proof memory_is_bounded(self)
+
+  header = read_header(@backlog.settings, datagram)
   shard = datagram[header_size..]
   if @backlog.contradicts(header, shard) { fail :conflicting }
   if @backlog.is_too_late(header) { return [] }
@@ -50,13 +77,37 @@ pub fn Receiver.receive(edit self, datagram: [u8]) -> List<Event> fails Refused 
 // Gives up on every missing packet up to the highest that's known to have been sent. Call it at a
 // deadline, or when the stream ends. The stream can go on afterwards.
 pub fn Receiver.stop_waiting(edit self) -> List<Event> {
+  claim never panics
+  claim terminates
+  claim are_in_order(result, old @next, @next) and @next == @shown == old @shown
+
   hand_over(edit @backlog, edit @next, @shown)
 }
 
 // Moves on to the first missing packet that's still awaited, which is at `awaited` or later.
 fn hand_over(edit backlog: Backlog, edit next: Int, awaited: Int) -> List<Event> {
+  proved require 0 <= next <= (1 << 62) + 255 and awaited <= (1 << 62) + 255
+  claim never panics
+  claim terminates
+  claim are_in_order(result, old next, next)
+  claim next >= max(old next, awaited) and not backlog.has(next)
+  claim backlog.settings == old backlog.settings
+  claim next - backlog.settings.code.sources < backlog.oldest <= max(old backlog.oldest, next)
+  claim every end: Int {
+    if (old backlog).ends_by(end) {
+      backlog.ends_by(end) and next <= max(end, max(old next, awaited))
+    }
+  }
+
   var events = List<Event>()
   loop {
+    invariant are_in_order(events, old next, next) and old next <= next <= (1 << 62) + 255
+    invariant every end: Int {
+      if backlog.ends_by(end) { next <= max(end, max(old next, awaited)) }
+    }
+
+    decreases (1 << 62) + 255 - next
+
     if backlog.packet(next) is some(bytes) {
       events.push(:packet(Packet { number: next, bytes }))
       next += 1
@@ -71,4 +122,38 @@ fn hand_over(edit backlog: Backlog, edit next: Int, awaited: Int) -> List<Event>
 
   backlog.forget_before(next)
   events
+}
+
+// Whatever it has been given, a receiver holds fewer shards than its window and one more block have
+// packets. Backlog's claims add that each of them would fit in a datagram.
+pub proof fn memory_is_bounded(receiver: Receiver) {
+  claim receiver.backlog.is_at_most(receiver.window + receiver.backlog.settings.code.sources - 1)
+
+  is_bounded(receiver.backlog, receiver.shown)
+}
+
+// The claims are written in terms of these definitions.
+
+// An event is about the packets in `start()..end()`.
+pub spec fn Event.start(self) -> Int {
+  match self {
+    :packet(packet) => packet.number
+    :lost(run) => run.first
+  }
+}
+
+pub spec fn Event.end(self) -> Int {
+  match self {
+    :packet(packet) => packet.number + 1
+    :lost(run) => run.last + 1
+  }
+}
+
+// Whether the events tell of each packet in `start..end` once, in order, and of no others.
+pub spec fn are_in_order(events: [Event], start: Int, end: Int) -> Bool {
+  end == (if events.is_empty() { start } else { events[events.size - 1].end() })
+    and every i, event in events {
+      event.start() == (if i == 0 { start } else { events[i - 1].end() })
+        and event.start() < event.end()
+    }
 }

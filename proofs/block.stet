@@ -43,3 +43,21 @@ pub proof fn losses_grow(block: Block, fewer: Int, more: Int) {
 
   if fewer < more { losses_grow(block, fewer, more - 1) }
 }
+
+// A rebuilt packet is shorter than the parities that it came from.
+pub proof fn repair_adds_nothing_longer(arrived: Block, repaired: Block, size: Int) {
+  require arrived.is_within(size) and arrived.needed() == 0 and repaired.keeps_all_of(arrived)
+  require every parity in arrived.parities_here().first_items(arrived.lost().size) {
+    repaired.has_size_right(parity)
+  }
+
+  claim every source in 0..repaired.code.sources { repaired.contents(source).size <= size }
+
+  counts_its_shards(arrived)
+  if not arrived.lost().is_empty() {
+    parity = arrived.parities_here()[0]
+    prove repaired.has_size_right(parity)
+    slides_are_within_spread(arrived.code.sources, parity, 0)
+    prove every packet in repaired.packets_here() { packet.size <= size }
+  }
+}
