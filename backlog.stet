@@ -6,8 +6,9 @@ part proofs/backlog
 import sorted { Entry, SortedMap }
 import ./datagram { Header }
 import ./decoder { Decoder, count_is_full }
-import ./held { Held }
+import ./held { Held, has_what_is_owed, is_not_contradicted }
 import ./rows { out_of_memory }
+import ./sent { Sent }
 import ./settings { Settings, max_shards, max_window }
 
 // Each block's key is the number of its first packet. Every block that begins before `oldest` is
@@ -103,6 +104,10 @@ pub fn Backlog.add(edit self, edit decoder: Decoder, header: Header, shard: [u8]
     if (old self).ends_by(end) { @ends_by(max(end, header.end())) }
   }
 
+  claim every sent: Sent {
+    if (old self).follows(sent) and sent.allows(header, shard) { @follows(sent.after(header)) }
+  }
+
   if not @blocks.has(header.first) { begin_block(edit @blocks, header.first) }
   edit held = @blocks.get(header.first) else panic("the block has been begun")
   held.add(edit decoder, @settings, header, shard)
@@ -127,6 +132,12 @@ pub fn Backlog.forget_before(edit self, next: Int) {
   claim every entry in @blocks.entries() { (old self).blocks.entries().has(entry) }
   claim every entry in (old self).blocks.entries() {
     entry.key < @oldest or @blocks.entries().has(entry)
+  }
+
+  claim every sent: Sent {
+    if (old self).follows(sent) {
+      @follows(sent) and (@oldest <= max(old @oldest, sent.first) or sent.end() <= next)
+    }
   }
 
   var oldest = max(@oldest, next - @settings.code.sources + 1)
@@ -165,6 +176,23 @@ pub spec fn Backlog.holds(self, number: Int, bytes: [u8]) -> Bool {
   any entry in @blocks.entries() {
     entry.key <= number < end_of(entry) and entry.value.packet(number - entry.key) == some(bytes)
   }
+}
+
+// Whether it has what has arrived of this block, unless it's finished with it, and has nothing else
+// in the block's place.
+pub spec fn Backlog.follows(self, sent: Sent) -> Bool {
+  sent.is_within_limits()
+    and 1 <= sent.packets.size <= @settings.code.sources
+    and (every entry in @blocks.entries() {
+      if entry.key == sent.first {
+        entry.value.follows(sent)
+      } else {
+        end_of(entry) <= sent.first or entry.key >= sent.end()
+      }
+    })
+    and (sent.first < @oldest
+      or sent.arrived.is_empty()
+      or any entry in @blocks.entries() { entry.key == sent.first })
 }
 
 // Whether no block is known to have a packet with this number or a higher one.

@@ -1,10 +1,14 @@
 // What a receiver holds of one block. A Block can't do this job, since its code is fixed, and a
 // flush may have ended the block at any packet.
 
+part proofs/held
+
 import ./block { Block, repair_adds_nothing_longer }
 import ./datagram { Header }
 import ./decoder { Decoder, count_is_full }
+import ./format { is_parity, parity_is_unique }
 import ./rows { out_of_memory }
+import ./sent { Sent }
 import ./settings { Settings }
 
 type Slots = List<List<u8>?>
@@ -49,6 +53,11 @@ pub fn Held.add(edit self, edit decoder: Decoder, settings: Settings, header: He
   claim out_of_memory never called
   claim before count_is_full() { old decoder.schedules_built == 1 << 56 }
   claim @is_valid(settings) and @extent() == max((old self).extent(), header.extent())
+  claim every sent: Sent {
+    if (old self).follows(sent) and header.first == sent.first and sent.allows(header, shard) {
+      @follows(sent.after(header))
+    }
+  }
 
   @keep(settings, header, shard)
   if @stage == :collecting and @shards_here() >= @extent() { @repair(edit decoder, settings) }
@@ -59,6 +68,11 @@ fn Held.keep(edit self, settings: Settings, header: Header, shard: [u8]) {
   proved require header.fits(settings, shard.size) and shard.size <= settings.limit - 20
   claim never panics
   claim @is_within(settings) and @extent() == max((old self).extent(), header.extent())
+  claim every sent: Sent {
+    if (old self).follows(sent) and header.first == sent.first and sent.allows(header, shard) {
+      @follows(sent.after(header))
+    }
+  }
 
   @packets.grow_to(header.extent(), none)
   if not header.is_parity() {
@@ -80,6 +94,9 @@ fn Held.repair(edit self, edit decoder: Decoder, settings: Settings) {
   claim out_of_memory never called
   claim before count_is_full() { old decoder.schedules_built == 1 << 56 }
   claim @is_valid(settings) and @extent() == (old self).extent()
+  claim every sent: Sent {
+    if (old self).follows(sent) { @follows(sent) }
+  }
 
   count = @extent()
   var slots = replace(edit @packets, [])
@@ -87,6 +104,9 @@ fn Held.repair(edit self, edit decoder: Decoder, settings: Settings) {
   var block = Block.of_slots(settings.code.shortened(count), slots)
   spec arrived = block
   prove arrived.is_within(settings.limit - 20)
+  prove every sent: Sent {
+    if (old self).follows(sent) { arrived.is_from(sent.packets) }
+  }
 
   // A damaged block's missing packets stay missing. Nothing says which shard is bad, so trying
   // again with more of them could rebuild wrong packets.
@@ -98,6 +118,10 @@ fn Held.repair(edit self, edit decoder: Decoder, settings: Settings) {
   }
 
   prove every source in 0..count { block.contents(source).size <= settings.limit - 20 }
+
+  prove every sent: Sent {
+    if (old self).follows(sent) { block.has_all(sent.packets) }
+  }
 
   @stage = :tried
   @packets = block.into_slots()
@@ -114,6 +138,31 @@ pub fn Held.shards_here(self) -> Int {
 // Between calls, a block that has enough shards has had its repair.
 pub spec fn Held.is_valid(self, settings: Settings) -> Bool {
   @is_within(settings) and (@stage != :collecting or @shards_here() < @extent())
+}
+
+// Whether it has only what was sent, and has either all that has arrived or all the packets.
+pub spec fn Held.follows(self, sent: Sent) -> Bool {
+  count = sent.packets.size
+  sent.is_within_limits()
+    and @packets.size <= count
+    and (@stage == :open or @packets.size == count)
+    and (every index, slot in @packets {
+      if slot is some(bytes) { bytes == sent.packets[index] }
+    })
+    and (every index, slot in @parities {
+      if slot is some(bytes) { is_parity(sent.packets, index, bytes) }
+    })
+    and if @stage == :tried {
+      every slot in @packets { slot is not none }
+    } else {
+      every index in sent.arrived {
+        if index < count { is_full(@packets, index) } else { is_full(@parities, index - count) }
+      }
+    }
+}
+
+spec fn is_full(slots: [List<u8>?], index: Int) -> Bool {
+  0 <= index < slots.size and slots[index] is not none
 }
 
 // It has no more slots than the code has shards, and each shard would fit in a datagram.

@@ -1,10 +1,15 @@
 // Turns datagrams, in any order, back into a stream of packets.
 
-import ./backlog { Backlog, is_bounded }
+part proofs/receiver
+
+import ./backlog {
+  Backlog, accepts_what_was_sent, has_its_packets, holds_what_was_sent, is_bounded,
+}
 import ./code { Code }
-import ./datagram { Refused, read_header }
+import ./datagram { Header, Refused, is_datagram, read_header }
 import ./decoder { Decoder, count_is_full }
 import ./rows { out_of_memory }
+import ./sent { Sent }
 import ./settings { InvalidSettings, Settings, are_allowed, header_size, max_window }
 
 pub type Receiver {
@@ -46,6 +51,16 @@ pub fn Receiver.new(code: Code, stream: u32, limit: Int, window: Int) -> Receive
       and result.shown == 0
   }
 
+  claim every sent: Sent {
+    if succeeds
+        and sent.is_within_limits()
+        and sent.first >= 0
+        and 1 <= sent.packets.size <= code.sources
+        and sent.arrived.is_empty() {
+      result.follows(sent)
+    }
+  }
+
   settings = Settings.new(code, stream, limit)
   if not (code.sources <= window <= max_window) { fail :bad_window(window) }
 
@@ -62,10 +77,47 @@ pub fn Receiver.receive(edit self, datagram: [u8]) -> List<Event> fails Refused 
   claim if fails { identical(self, old self) }
   claim if succeeds { are_in_order(result, old @next, @next) }
 
+  // It only gives up on packets that are a window behind one that has been shown.
+  claim if succeeds { loses_only_before(result, @shown - @window) }
+  claim every header: Header {
+    if succeeds and is_datagram(datagram, @backlog.settings, header) {
+      @shown
+        == if header.first < old @backlog.oldest {
+          old @shown
+        } else {
+          max(old @shown, header.end())
+        }
+    }
+  }
+
+  // A block's own datagrams are never refused, and what the player hears of it is right.
+  claim every sent: Sent {
+    every header: Header {
+      if (old self).follows(sent)
+          and is_datagram(datagram, @backlog.settings, header)
+          and sent.allows(header, datagram[20..]) {
+        if succeeds {
+          @follows(sent.after(header))
+            and are_right(result, @backlog.settings.code, sent.after(header))
+        } else {
+          header.first != sent.first
+        }
+      }
+    }
+  }
+
   proof memory_is_bounded(self)
 
   header = read_header(@backlog.settings, datagram)
   shard = datagram[header_size..]
+  prove every sent: Sent {
+    if @follows(sent) and header.first == sent.first and sent.allows(header, shard) {
+      not @backlog.contradicts(header, shard)
+    }
+  } by {
+    accepts_what_was_sent(@backlog, sent, header, shard)
+  }
+
   if @backlog.contradicts(header, shard) { fail :conflicting }
   if @backlog.is_too_late(header) { return [] }
 
@@ -80,6 +132,11 @@ pub fn Receiver.stop_waiting(edit self) -> List<Event> {
   claim never panics
   claim terminates
   claim are_in_order(result, old @next, @next) and @next == @shown == old @shown
+  claim every sent: Sent {
+    if (old self).follows(sent) {
+      @follows(sent) and are_right(result, @backlog.settings.code, sent)
+    }
+  }
 
   hand_over(edit @backlog, edit @next, @shown)
 }
@@ -99,6 +156,13 @@ fn hand_over(edit backlog: Backlog, edit next: Int, awaited: Int) -> List<Event>
     }
   }
 
+  claim loses_only_before(result, awaited)
+  claim every sent: Sent {
+    if follows(old backlog, old next, sent) {
+      follows(backlog, next, sent) and are_right(result, backlog.settings.code, sent)
+    }
+  }
+
   var events = List<Event>()
   loop {
     invariant are_in_order(events, old next, next) and old next <= next <= (1 << 62) + 255
@@ -106,6 +170,8 @@ fn hand_over(edit backlog: Backlog, edit next: Int, awaited: Int) -> List<Event>
       if backlog.ends_by(end) { next <= max(end, max(old next, awaited)) }
     }
 
+    invariant loses_only_before(events, awaited)
+    invariant every event in events { event.start() >= old next and is_true_of(event, backlog) }
     decreases (1 << 62) + 255 - next
 
     if backlog.packet(next) is some(bytes) {
@@ -120,6 +186,12 @@ fn hand_over(edit backlog: Backlog, edit next: Int, awaited: Int) -> List<Event>
     }
   }
 
+  prove every sent: Sent {
+    if follows(backlog, old next, sent) { are_right(events, backlog.settings.code, sent) }
+  } by {
+    true_events_are_right(events, backlog, old next, sent)
+  }
+
   backlog.forget_before(next)
   events
 }
@@ -130,6 +202,16 @@ pub proof fn memory_is_bounded(receiver: Receiver) {
   claim receiver.backlog.is_at_most(receiver.window + receiver.backlog.settings.code.sources - 1)
 
   is_bounded(receiver.backlog, receiver.shown)
+}
+
+// A packet that's owed is never kept waiting once all the earlier ones have been heard of.
+pub proof fn hands_over_at_once(receiver: Receiver, sent: Sent) {
+  require receiver.follows(sent)
+  claim not sent.is_owed(receiver.backlog.settings.code, receiver.next)
+
+  if sent.is_owed(receiver.backlog.settings.code, receiver.next) {
+    has_its_packets(receiver.backlog, sent, receiver.next)
+  }
 }
 
 // The claims are written in terms of these definitions.
@@ -156,4 +238,31 @@ pub spec fn are_in_order(events: [Event], start: Int, end: Int) -> Bool {
       event.start() == (if i == 0 { start } else { events[i - 1].end() })
         and event.start() < event.end()
     }
+}
+
+pub spec fn loses_only_before(events: [Event], awaited: Int) -> Bool {
+  every event in events {
+    if event is :lost(run) { run.last < awaited }
+  }
+}
+
+// Whether each of this block's packets is handed over as it was sent, and is only reported lost if
+// neither it nor enough of the block has arrived.
+internal spec fn Event.is_right(self, code: Code, sent: Sent) -> Bool {
+  match self {
+    :packet(packet) => sent.agrees(packet.number, packet.bytes)
+    :lost(run) => every number in run.first..run.last + 1 { not sent.is_owed(code, number) }
+  }
+}
+
+pub spec fn are_right(events: [Event], code: Code, sent: Sent) -> Bool {
+  every event in events { event.is_right(code, sent) }
+}
+
+// Whether the receiver has kept track of this block. That's so from the start, and stays so as long
+// as the block allows each datagram that's accepted.
+internal spec fn Receiver.follows(self, sent: Sent) -> Bool { follows(@backlog, @next, sent) }
+
+spec fn follows(backlog: Backlog, next: Int, sent: Sent) -> Bool {
+  backlog.follows(sent) and (backlog.oldest <= sent.first or sent.end() <= next)
 }

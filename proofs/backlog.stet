@@ -26,3 +26,30 @@ proof fn first_are_bounded(backlog: Backlog, count: Int) {
     prove end_of(entries[count - 2]) <= entries[count - 1].key
   }
 }
+
+pub proof fn has_its_packets(backlog: Backlog, sent: Sent, number: Int) {
+  require backlog.follows(sent) and backlog.oldest <= sent.first
+  require sent.is_owed(backlog.settings.code, number)
+  claim backlog.has(number)
+
+  prove not sent.arrived.is_empty()
+  prove every entry in backlog.blocks.entries() {
+    if entry.key == sent.first { backlog.has(number) }
+  } by {
+    has_what_is_owed(entry.value, backlog.settings, sent, number)
+  }
+}
+
+pub proof fn holds_what_was_sent(backlog: Backlog, sent: Sent, number: Int, bytes: [u8]) {
+  require backlog.follows(sent) and backlog.holds(number, bytes)
+  claim sent.agrees(number, bytes)
+}
+
+pub proof fn accepts_what_was_sent(backlog: Backlog, sent: Sent, header: Header, shard: [u8]) {
+  require backlog.follows(sent) and header.first == sent.first and sent.allows(header, shard)
+  claim not backlog.contradicts(header, shard)
+
+  prove every entry in backlog.blocks.entries() { not clashes(entry, header, shard) } by {
+    if entry.key == sent.first { is_not_contradicted(entry.value, sent, header, shard) }
+  }
+}

@@ -40,3 +40,14 @@ pub proof fn cut_to_size(packets: [[u8]], parity: Int, bytes: [u8], size: Int) {
     }
   }
 }
+
+pub proof fn parity_is_unique(packets: [[u8]], parity: Int, one: [u8], other: [u8]) {
+  require is_parity(packets, parity, one) and is_parity(packets, parity, other)
+  claim one == other
+
+  prove every at in 0..one.size { one[at] == other[at] } by {
+    word_has_bytes(one, at / 8)
+    word_has_bytes(other, at / 8)
+    prove byte_of(word_of(one, at / 8), at % 8) == byte_of(word_of(other, at / 8), at % 8)
+  }
+}
