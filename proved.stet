@@ -2,7 +2,11 @@
 
 import ./block { Block, Rejected }
 import ./code { Code, WrongPacketCount }
+import ./datagram { First, Header, is_datagram }
 import ./decoder { Decoder, Shard, Unrecoverable, count_different, has_index, has_just }
+import ./sender { has_packet, has_parity }
+import ./sent { Sent }
+import ./settings { Settings }
 
 // Encodes a block, and decodes the shards that have these indexes, with any decoder.
 pub fn send(
@@ -67,4 +71,25 @@ pub fn decode_like_repair(
 inline fn failure_of(edit decoder: Decoder, edit block: Block) -> Unrecoverable? {
   decoder.repair(edit block) catch e { return e }
   none
+}
+
+// This joins a Sender's claims to a Receiver's. Each datagram that's sent for a block has a header
+// that the receiver reads, and is allowed by that block and by every other block of the stream.
+pub proof fn senders_are_allowed(
+  settings: Settings,
+  first: First,
+  packets: List<List<u8>>,
+  index: Int,
+  bytes: [u8],
+  sent: Sent,
+) {
+  require (0 <= index < packets.size and has_packet(bytes, settings, first, index, packets[index]))
+    or has_parity(bytes, settings, first, packets, index)
+  require (sent.first == first and sent.packets == packets)
+    or sent.end() <= first
+    or sent.first >= first + packets.size
+  require not sent.packets.is_empty()
+  claim any header: Header {
+    is_datagram(bytes, settings, header) and sent.allows(header, bytes[20..])
+  }
 }
