@@ -111,6 +111,22 @@ pub fn Backlog.add(edit self, edit decoder: Decoder, header: Header, shard: [u8]
   if not @blocks.has(header.first) { begin_block(edit @blocks, header.first) }
   edit held = @blocks.get(header.first) else panic("the block has been begun")
   held.add(edit decoder, @settings, header, shard)
+
+  // The other blocks are as they were, and this one has only grown into a gap between them.
+  spec grown = held
+  prove every entry in (old self).blocks.entries() {
+    entry.key == header.first
+      or end_of(entry) <= header.first
+      or header.first + grown.extent() <= entry.key
+  }
+
+  prove every entry in @blocks.entries() {
+    if entry.key == header.first {
+      identical(entry.value, grown)
+    } else {
+      (old self).blocks.entries().has(entry)
+    }
+  }
 }
 
 // This is a function of its own so that the prover can see that the map never fills up.

@@ -5,7 +5,7 @@ part proofs/block
 
 import ./ascending { ascends }
 import ./code { Code }
-import ./format { is_shard, parity_size, slides_are_within_spread }
+import ./format { is_shard, parity_size }
 
 pub type Block { pub readonly code: Code, slots: List<List<u8>?>, held: Size }
   where slots.size == code.sources + code.parities

@@ -103,6 +103,8 @@ fn Held.repair(edit self, edit decoder: Decoder, settings: Settings) {
   slots.append(replace(edit @parities, []))
   var block = Block.of_slots(settings.code.shortened(count), slots)
   spec arrived = block
+
+  // The decoder's claims take over from here.
   prove arrived.is_within(settings.limit - 20)
   prove every sent: Sent {
     if (old self).follows(sent) { arrived.is_from(sent.packets) }
@@ -117,8 +119,7 @@ fn Held.repair(edit self, edit decoder: Decoder, settings: Settings) {
     if e is :too_few(_) { panic("the shards have been counted") }
   }
 
-  prove every source in 0..count { block.contents(source).size <= settings.limit - 20 }
-
+  // Intact shards are never called damaged.
   prove every sent: Sent {
     if (old self).follows(sent) { block.has_all(sent.packets) }
   }

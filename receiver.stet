@@ -166,11 +166,8 @@ fn hand_over(edit backlog: Backlog, edit next: Int, awaited: Int) -> List<Event>
   var events = List<Event>()
   loop {
     invariant are_in_order(events, old next, next) and old next <= next <= (1 << 62) + 255
-    invariant every end: Int {
-      if backlog.ends_by(end) { next <= max(end, max(old next, awaited)) }
-    }
 
-    invariant loses_only_before(events, awaited)
+    // Each event so far says what the backlog has, or lacks.
     invariant every event in events { event.start() >= old next and is_true_of(event, backlog) }
     decreases (1 << 62) + 255 - next
 

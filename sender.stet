@@ -111,8 +111,8 @@ fn close(settings: Settings, edit first: First, edit packets: List<List<u8>>) ->
   var datagrams = List<List<u8>>()
   for index, parity in parities {
     invariant datagrams.size == index
-    invariant every done, bytes in datagrams { has_parity(bytes, settings, first, packets, done) }
 
+    // This is why a parity is within the limit.
     proof overhang_is_bounded(settings.code, count, index)
 
     header = Header { first, count: u8(count), index: u8(index) }

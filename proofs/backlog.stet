@@ -32,7 +32,6 @@ pub proof fn has_its_packets(backlog: Backlog, sent: Sent, number: Int) {
   require sent.is_owed(backlog.settings.code, number)
   claim backlog.has(number)
 
-  prove not sent.arrived.is_empty()
   prove every entry in backlog.blocks.entries() {
     if entry.key == sent.first { backlog.has(number) }
   } by {

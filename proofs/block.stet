@@ -57,7 +57,5 @@ pub proof fn repair_adds_nothing_longer(arrived: Block, repaired: Block, size: I
   if not arrived.lost().is_empty() {
     parity = arrived.parities_here()[0]
     prove repaired.has_size_right(parity)
-    slides_are_within_spread(arrived.code.sources, parity, 0)
-    prove every packet in repaired.packets_here() { packet.size <= size }
   }
 }

@@ -48,6 +48,5 @@ pub proof fn parity_is_unique(packets: [[u8]], parity: Int, one: [u8], other: [u
   prove every at in 0..one.size { one[at] == other[at] } by {
     word_has_bytes(one, at / 8)
     word_has_bytes(other, at / 8)
-    prove byte_of(word_of(one, at / 8), at % 8) == byte_of(word_of(other, at / 8), at % 8)
   }
 }

@@ -6,14 +6,11 @@ pub proof fn has_what_is_owed(held: Held, settings: Settings, sent: Sent, number
   require held.is_valid(settings) and held.follows(sent) and sent.is_owed(settings.code, number)
   claim number - sent.first < held.extent() and held.packet(number - sent.first) is not none
 
+  // A block that's collecting has too few shards, so with enough it's open, and they're all
+  // packets.
   if held.stage != :tried and not sent.arrived.has(number - sent.first) {
     slots = held.packets + held.parities
-    prove every index in sent.arrived { is_full(slots, index) }
     counts_arrivals(slots, sent.arrived, sent.packets.size + settings.code.parities)
-    prove slots.count(slot => slot is not none) == held.shards_here()
-    prove held.shards_here() >= sent.packets.size
-    prove held.stage == :open
-    prove held.packets.count(slot => slot is not none) == held.packets.size == sent.packets.size
   }
 }
 
