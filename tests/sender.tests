@@ -1,5 +1,5 @@
 import codec
-import zigzag { Code, PacketTooLong, Sender }
+import zigzag { Code, InvalidSettings, PacketTooLong, Refused, Sender }
 import ./plain
 import ./samples { packets_of }
 
@@ -78,4 +78,41 @@ test "the longest packets are within the limit, wherever their block ends" {
   }
 
   expect sizes(datagrams).max() == if code.parities == 0 { 192 } else { 200 }
+}
+
+test "a stream's failures say what's wrong" {
+  settings: List<InvalidSettings> = [
+    :too_many_shards(256),
+    :limit_too_low(44),
+    :limit_too_high(65_508),
+    :bad_window(2),
+  ]
+  expect settings.map(failure => "{failure}") == [
+    "a stream's blocks can have 255 shards, not 256",
+    "a limit of 44 bytes leaves this code no room for a packet",
+    "a datagram can have 65507 bytes, not 65508",
+    "a window can be from one block to 65536 packets, not 2",
+  ]
+
+  too_long = PacketTooLong { size: 57, max: 56 }
+  expect "{too_long}" == "a packet can have 56 bytes, not 57"
+
+  reasons: List<Refused> = [
+    :over_limit,
+    :cut,
+    :padded,
+    :other_stream(8),
+    :other_code,
+    :bad_header,
+    :conflicting,
+  ]
+  expect reasons.map(reason => "{reason}") == [
+    "the datagram is over the limit",
+    "the datagram has been cut short",
+    "the datagram is longer than its header says",
+    "the datagram is from stream 8",
+    "the datagram is from a sender with another code",
+    "no sender would write the datagram's header",
+    "the datagram contradicts one that's already here",
+  ]
 }
