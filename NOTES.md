@@ -34,4 +34,5 @@
 - A packet that was reported lost is never handed over, but its datagram still helps to repair the rest of its block.
 - A datagram contradicts what's held if it has other bytes for a shard that's held or rebuilt, or if it disagrees about where a block begins or ends. The first to arrive stays. A refusal changes nothing.
 - A packet that's longer than the sender allows, or a parity that's too long or too short for any such packets, has a header that no sender would write, even if it's within the limit.
+- A datagram for a block that begins before the end of one that's finished with is ignored, unless it contradicts one that's held.
 - A block's packets are held until the receiver knows that the block has none left to hand over. Its parities are held until it's complete or proves damaged. After that they're too late to help, so one is ignored even if it differs from the first.

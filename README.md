@@ -4,6 +4,100 @@ An erasure code that rebuilds lost packets with shifted XORs alone. A sender add
 
 Add it to a project with `stet add PATH/TO/THIS/FOLDER fec/zigzag`.
 
+## A stream
+A `Sender` turns packets into datagrams, and a `Receiver` turns those that arrive back into packets, in order. Neither uses the network or a clock.
+
+```stet
+import fec/zigzag { Code, Event, Receiver, Sender }
+
+fn play(events: [Event]) {
+  for event in events {
+    match event {
+      :packet(packet) => Console.print("{packet.number}: {packet.bytes.utf8_lossy()}")
+      :lost(run) => Console.print("lost {run.first} to {run.last}")
+    }
+  }
+}
+
+fn main() {
+  code = Code.new(sources: 3, parities: 2)
+  var sender = Sender.new(code, stream: 7, limit: 1472), datagrams = List<List<u8>>()
+  for ball in ["Four!", "Dot ball.", "Six!", "Wide.", "Out!"] { datagrams += sender.send(ball) }
+  datagrams += sender.flush()
+
+  // Two of the first block's five datagrams get lost, and three of the second's four.
+  var receiver = Receiver.new(code, stream: 7, limit: 1472, window: 256)
+  for i in [2, 0, 6, 4] {
+    events = receiver.receive(datagrams[i]) catch reason {
+      Log.line("refused: {reason}")
+      continue
+    }
+
+    play(events)
+  }
+
+  play(receiver.stop_waiting())
+}
+```
+
+That prints packets 0, 1 and 2, then `lost 3 to 3`, and then packet 4.
+
+| Call | What it does |
+|-|-|
+| `Sender.new(code, stream, limit)` | Takes a code of up to 255 shards, a 32-bit stream number, and the most bytes in a datagram, up to 65,507. |
+| `sender.max_packet_size()` | The limit, less the 20-byte header and the code's overhang. |
+| `sender.send(packet)` | Returns the packet's datagram, and after a block's kth packet its m parities too. A longer packet fails with `PacketTooLong`, and takes no number. |
+| `sender.flush()` | Closes a block early, and returns its m parities. Call it when the stream pauses or ends, or its last packets have no protection. |
+| `Receiver.new(code, stream, limit, window)` | Takes the sender's settings, and a window of k to 65,536 packets. Once it knows that packet n was sent, it gives up on missing packets up to n − window. |
+| `receiver.receive(datagram)` | Returns the packets, and the runs of losses, that now come next. An exact repeat, or a datagram too late to help, returns none. |
+| `receiver.stop_waiting()` | Gives up on every missing packet up to the highest that's known to have been sent. Call it at a deadline or at the end. The stream can go on. |
+
+`receive` refuses a datagram as `:over_limit`, `:cut`, `:padded`, `:other_stream(n)`, `:other_code`, `:bad_header` or `:conflicting`. That changes nothing, so catch the failure and carry on. A new sender counts from 0 again, so give it a new stream number, and a new receiver.
+
+With the 1,472 bytes that UDP usually has room for:
+
+| k + m | Longest packet | Send a packet | Receive a packet |
+|-|-:|-:|-:|
+| 8 + 4 | 1,332 bytes | 190 ns | 290 ns |
+| 10 + 4 | 1,300 bytes | 190 ns | 280 ns |
+| 20 + 5 | 1,140 bytes | 170 ns | 250 ns |
+| 32 + 8 | 452 bytes | 120 ns | 210 ns |
+
+The times are from bench/carry.stet, which sends ten million of the longest packets across a link that loses one datagram in ten, in bursts. They include parities and repairs, on one core of an Intel Xeon server with AVX-512. With AVX2, sending took up to 30% longer, and receiving up to 10%. **It hasn't been timed on a phone.**
+
+### The header
+A datagram is these 20 bytes, and then one shard. The numbers are big-endian.
+
+| Offset | Bytes | Field |
+|-:|-:|-|
+| 0 | 2 | 0x5A01, which is "Z" and version 1 |
+| 2 | 1 | k |
+| 3 | 1 | m |
+| 4 | 4 | The stream number |
+| 8 | 8 | The number of the block's first packet, at most 2^62 |
+| 16 | 1 | 0 for a packet. For a parity, the number of packets in its block, from 1 to k |
+| 17 | 1 | The shard's position among the block's packets, or among its parities, from 0 |
+| 18 | 2 | The shard's length |
+
+A block that's flushed at c packets has the parities of the code c + m.
+
+### The receiver's memory
+Between calls, a receiver holds **at most `window + k - 1` shards**, each of at most `limit - 20` bytes, whatever it's sent. With its bookkeeping, allow `(window + k) * (1.25 * limit + 12 * m + 250)` bytes, and up to 3 MB for remembered schedules. The first part is 570 KB for 10 + 4 with a limit of 1,472 and a window of 256, and 5.6 GB at the very largest settings.
+
+During a call, a repair needs room for about three more blocks. The packets that a call returns are copies, so handing over a whole window at once briefly doubles the memory.
+
+### What a forged datagram can do
+**Nothing here is authenticated, and there's no checksum.** The stream number only keeps streams apart. If strangers can send to your player, authenticate each datagram before you call `receive`. One forged or corrupted datagram with a possible header can:
+- have any bytes handed over as a packet that hasn't arrived yet, or make a repair give wrong packets
+- make a block prove damaged, so that its missing packets stay missing
+- get the real datagrams that it contradicts refused, since the first to arrive stays
+- end the stream for that receiver, by naming a packet far ahead. Everything a window behind that one is reported lost, and the real datagrams are then too late. Only a new receiver recovers.
+
+It can't crash the player, break the memory bound, or make it hear of a packet twice or out of order. A run can be 2^62 packets long, so don't loop over one.
+
+## One block at a time
+With a transport of your own, you can use the code directly.
+
 ```stet
 import fec/zigzag { Code, Decoder, Shard }
 
@@ -51,7 +145,7 @@ If both packets are lost, `a0` is exposed on the right. That uncovers `b0` on th
 
 A parity is `8 * (1 + |slope| * (k - 1))` bytes longer than the longest packet. So **the overhang is at most `8 * (1 + (m / 2) * (k - 1))` bytes**, where `m / 2` rounds down. It grows with both k and m, so leave room for it in your datagrams. With packets of 1,316 bytes, the parities of 10 + 4 fit in the 1,472 bytes that UDP usually has room for, and some of those of 20 + 5 and 32 + 8 don't.
 
-## Speed
+## The speed of a block
 bench/stream.stet sends a million blocks of 10 + 4, 20 + 5 and 32 + 8 video packets across a link that loses one shard in ten, in bursts. These are its times for an average block, on one core of an Intel Xeon server. Receiving includes collecting the shards, reading every packet and freeing the block. **It hasn't been timed on a phone.**
 
 | Vectors | Encode | Receive |
@@ -83,20 +177,33 @@ These hold for every code and every input. They're about the code that runs, wit
 - After `repair`, the decoder has that loss's schedule, and `schedules_built` has only risen if it didn't have it before. A decoder never holds more than `max_schedules` of them.
 - Between blocks, a decoder's workspace is at most 64 KiB, after a failed repair as well as a good one.
 
+For streams, with any settings:
+- Exactly the settings above are accepted. `send` refuses exactly the packets that are too long, and then changes nothing.
+- **No datagram is over the limit.** `send` and `flush` return exactly the datagrams above, numbered without gaps, with the header above and the parities of "The format".
+- **The player hears of each packet at most once, in order and with none skipped,** whatever bytes arrive. A refusal changes nothing.
+- **Each packet is handed over exactly as it was sent, and is never reported lost if it, or enough of its block, has arrived.** It's handed over as soon as the earlier ones have been heard of, and its block's datagrams are never refused. That holds for any loss, repeats and order, as long as no forged or damaged datagram is accepted whose header puts it in that block, or in one that overlaps it.
+- `receive` reports lost only packets that are a window behind the highest shown, and leaves none of those waiting. `stop_waiting` tells of every packet up to the highest shown, and no others.
+- **No datagram can make the receiver panic or run forever.** Between calls it holds at most `window + k - 1` shards, in at most as many blocks, and none is longer than `limit - 20` bytes.
+
 ### Where the proofs stop
 - Running out of memory isn't covered, and nor is how long a call takes. Nothing limits a shard's size, so your transport has to.
 - `repair` and `decode` are allowed two panics. One is proved to need a shard as vast as that, and the other a decoder whose `schedules_built` has reached 2^56.
+- `receive` is allowed only the second of those. `send` and `flush` are allowed one, which takes nearly 2^62 packets.
+- The stream's claims are about single calls, and each call keeps true what the next one needs. sent.stet defines what they assume of a datagram, and proved.stet shows that a sender's meet that.
+- The receiver's bound is proved in shards. The formula in bytes was only measured, on full windows of small and large packets.
 - The 64 KiB is the size of the workspace's two lists. It leaves out their spare capacity, the allocator's rounding, and the remembered schedules. A schedule for a large loss takes about 60 bytes for each lost packet.
 - Damage that leaves the sizes and lengths possible gives wrong packets.
-- What a block holds is stated in terms of `block.shard`, so its two lines are part of the claims. The standard library's claims, such as those of its LRU cache, are assumed.
+- What a block holds is stated in terms of `block.shard`, so its two lines are part of the claims. The standard library's claims, such as those of its LRU cache and sorted map, are assumed.
 
-`stet add` reports some guards and calls of `panic`. They stay in the program as checks at run time, and its count ignores the claims, which rule out all but the two above. A release of your program proves some of the package's claims again, which takes about 30 seconds on four cores.
+`stet add` reports some guards and calls of `panic`. They stay in the program as checks at run time, and its count ignores the claims, which rule out all but the three above. A release of your program proves some of the package's claims again, which takes about 30 seconds on four cores.
 
 The lemmas are in proofs/. puzzle.stet defines what unzipping makes of any block, and proofs/puzzle.stet shows that for intact shards it's the packets that were sent.
 
 ## What's only tested
 - That the same loss is recognized in a block of any size, that a decoder only forgets a schedule when it's full, and that it forgets the one that it has gone longest without seeing.
-- The words of each failure, and the numbers in `InvalidCode` and `WrongPacketCount`.
+- That neighbouring losses make one run, whose cost doesn't grow with its length, and that a stream's schedules are reused.
+- Which reason a refused datagram gets, which datagrams contradict each other, that repeats and late datagrams are ignored, and that a damaged block isn't tried again.
+- The words of each failure, and the numbers in `InvalidCode`, `WrongPacketCount`, `InvalidSettings` and `PacketTooLong`.
 - That format.stet means what "The format" says. The encoder is compared with parities that were worked by hand, and with a plain version.
 
-The tests also check the proved rules on real runs. They try every set of shards of every code up to 6 + 6. They compare the encoder and the decoder with plain versions, on generated blocks up to 80 + 14, and on junk and wrong sizes up to 80 + 80. test/large.stet adds 16 MiB packets, a million packets, 256 losses at once, and one huge packet among tiny ones. test/import.sh runs the example above from another project.
+The tests also check the proved rules on real runs. They try every set of shards of every code up to 6 + 6. They compare the encoder and the decoder with plain versions, on generated blocks up to 80 + 14, and on junk and wrong sizes up to 80 + 80. test/large.stet adds 16 MiB packets, a million packets, 256 losses at once, and one huge packet among tiny ones. Streams are compared with a plain receiver, under generated loss, repeats, delays and flushes, and are given forged datagrams. test/stream.stet adds the largest codes, limit and window. test/import.sh runs the examples above from another project.

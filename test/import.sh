@@ -1,6 +1,6 @@
 #!/bin/sh
-# Adds the package to a new program, and runs README.md's example there. The package's own proofs
-# can pass while an importer's build is refused.
+# Adds the package to a new program, and runs README.md's examples there. The package's own
+# proofs can pass while an importer's build is refused.
 set -e
 package=$PWD
 work=$(mktemp -d)
@@ -10,7 +10,15 @@ cd "$work"
 stet new player tool empty
 cd player
 rm -f src/*.tests
-sed -n '/^```stet$/,/^```$/p' "$package/README.md" | grep -v '^```' > src/main.stet
 stet add "$package" fec/zigzag
-stet build
-test "$(tmp/main)" = "$(printf 'Four!\nDot ball.\nOut!')"
+
+# Takes an example's position in README.md, and what it should print.
+run_example() {
+  awk -v wanted="$1" '/^```/ { inside = /stet/ && ++seen == wanted; next } inside' \
+    "$package/README.md" > src/main.stet
+  stet build
+  test "$(tmp/main)" = "$(printf "$2")"
+}
+
+run_example 1 '0: Four!\n1: Dot ball.\n2: Six!\nlost 3 to 3\n4: Out!'
+run_example 2 'Four!\nDot ball.\nOut!'
