@@ -1,8 +1,7 @@
 # Notes
 
 ## Open questions
-- **Is a parity of the wrong size a contradiction, or damage?** It's taken as damage, as `repair` takes it: the datagram is kept, and its block proves damaged. Refusing it instead would save the block when the bad parity comes last, but would refuse good packets when it comes first.
-- **Should a damaged block be tried again when more of it arrives?** "Its missing packets stay missing" is taken to mean no. Nothing says which shard was bad, so a second try could hand over wrong packets. A missing packet's own datagram is still handed over.
+- **Is it right to refuse a lower limit while the open block has a packet that's too long for it?** The ticket asks for a change at any point, but that block's parities could be over the new limit. Sending them would break rule 8, dropping or cutting them would break rule 10, and a change mayn't close the block. So it's refused, and the caller can flush and change it then. The price is that those parities go out under the old limit, and the new path may drop them.
 
 ## Rules that must always hold
 1. Any k different shards of a block of k packets give me all my packets back, byte for byte and at their original lengths.
@@ -12,11 +11,13 @@
 5. A schedule that was remembered gives the same packets as a new one, whatever was decoded before.
 6. Nothing that arrives from the network can crash my player, and a call that fails changes none of my shards.
 7. Whatever is lost, repeated or reordered, my player hears of each packet at most once, in order and with none skipped: exactly as sent, or as lost. It's never lost if it, or enough of its block, arrived before it was given up.
-8. No datagram that I send is over my limit.
+8. No datagram that I send is over my limit, as it is at that moment.
 9. No datagram can crash my player, or grow the receiver's memory past a bound that its settings give.
+10. However often I change the limit, my player carries on with the same receiver, which never refuses an intact datagram of mine, and repairs as much as it would have.
+11. A change that's refused leaves my sender exactly as it was.
 
 ## Other rules
-- The owner has settled these: a word is 8 bytes, the overhang bound is README.md's, there's no checksum or re-encoding, a repair uses the lowest parities alone, and no code is taken from the network.
+- The owner has settled these: a word is 8 bytes, the overhang bound is README.md's, there's no checksum or re-encoding, a repair uses the lowest parities alone, no code is taken from the network, a parity of the wrong size is damage and not a contradiction, and a damaged block isn't tried again.
 - A code has 1 to 2^26 sources and 0 to 2^26 parities. The upper limit keeps the overhang within a Size. Packets may have any length, including 0.
 - An exact repeat of a shard is ignored. A repeat with other bytes is refused as `:conflicting`, and the first stays. An index outside the code is refused as `:no_such_shard`. Either one makes `decode` fail.
 - Fewer than k shards are always too few, even where the packets are so short that a search could recover them.
@@ -28,11 +29,13 @@
 
 ### Streams
 - A stream's code has at most 255 shards, its limit is at most 65,507 bytes and has room for a one-byte packet, and its window is from k to 65,536. A packet may be as long as the limit, less the 20-byte header and the overhang bound, even if the code has no parities.
+- A sender's limit can change to any that has room for a one-byte packet and isn't above the starting limit. It takes effect at once, gives no datagrams and doesn't close the block. The receiver keeps the starting limit.
+- A change is also refused if the open block has a packet that the new limit wouldn't allow, unless the code has no parities. That's so even if the block's parities would fit were it flushed now, since it may still fill. A limit that has no room for a packet gets that reason first.
 - Packets are numbered from 0. A block ends at its kth packet or at a flush, and then gives its m parities. A block of c packets is encoded as c + m, so any c of its datagrams restore it.
 - The receiver repairs a block as soon as it has enough shards, and hands over each packet as soon as all the earlier ones have been handed over or reported lost.
 - A packet's datagram shows that packet, and a parity shows its block's last. Showing packet n gives up on missing packets up to n − window, and stopping waiting gives up on all that have been shown. Neighbours that one call gives up on make one run.
 - A packet that was reported lost is never handed over, but its datagram still helps to repair the rest of its block.
 - A datagram contradicts what's held if it has other bytes for a shard that's held or rebuilt, or if it disagrees about where a block begins or ends. The first to arrive stays. A refusal changes nothing.
-- A packet that's longer than the sender allows, or a parity that's too long or too short for any such packets, has a header that no sender would write, even if it's within the limit.
+- A packet that's longer than the starting limit allows, or a parity that's too long or too short for any such packets, has a header that no sender would write, even if it's within the limit.
 - A datagram for a block that begins before the end of one that's finished with is ignored, unless it contradicts one that's held.
 - A block's packets are held until the receiver knows that the block has none left to hand over. Its parities are held until it's complete or proves damaged. After that they're too late to help, so one is ignored even if it differs from the first.
