@@ -38,8 +38,8 @@ pub data Packet { number: Int, bytes: List<u8> }
 // It includes both ends.
 pub data Run { first: Int, last: Int }
 
-// The code, stream number and limit have to be the sender's. Once packet n is known to have been
-// sent, the receiver gives up on missing packets numbered n - window or lower.
+// The code, stream number and limit have to be those that the sender started with. Once packet n is
+// known to have been sent, the receiver gives up on missing packets numbered n - window or lower.
 pub fn Receiver.new(code: Code, stream: u32, limit: Int, window: Int) -> Receiver
     fails InvalidSettings {
   claim never panics

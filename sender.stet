@@ -3,10 +3,18 @@
 import ./code { Code, overhang_is_bounded }
 import ./datagram { First, Header, is_datagram, write }
 import ./format { is_parity }
-import ./settings { InvalidSettings, Settings, are_allowed }
+import ./settings { InvalidSettings, Settings, are_allowed, header_size }
 
-// `packets` are those of the block that's open, and `first` is the number that it begins at.
-pub type Sender { settings: Settings, first: First = 0, packets: List<List<u8>> = [] }
+pub type Sender {
+  // These are the receiver's too, so they keep the starting limit.
+  settings: Settings,
+  // The most bytes in a datagram now.
+  pub readonly limit: Size,
+  // The number that the open block begins at, and its packets.
+  first: First = 0,
+  packets: List<List<u8>> = [],
+}
+  claim 20 + @settings.code.max_overhang() < @limit <= @settings.limit
   claim @packets.size < @settings.code.sources
   claim every packet in @packets { packet.size <= @settings.max_packet }
   claim every method { @settings == old @settings }
@@ -19,24 +27,55 @@ pub PacketTooLong is Shown {
   }
 }
 
+// Why a change of limit is refused. Each case has the bound that the limit would have broken.
+pub type LimitRefused = too_low(Int) | above_start(Int) | open_block_needs(Int)
+
+pub LimitRefused is Shown {
+  fn text(self) -> Text {
+    match self {
+      :too_low(least) => "a limit under {least} bytes leaves this code no room for a packet"
+      :above_start(most) => "the limit can't go above the {most} bytes that it started at"
+      :open_block_needs(least) => "the open block needs a limit of {least} bytes until it's flushed"
+    }
+  }
+}
+
 // The receiver needs the same code, stream number and limit, which is the most bytes in a datagram.
 pub fn Sender.new(code: Code, stream: u32, limit: Int) -> Sender fails InvalidSettings {
   claim never panics
   claim succeeds == are_allowed(code, limit)
   claim if succeeds {
     result.settings == Settings.new(code, stream, limit)
+      and result.limit == limit
       and result.first == 0
       and result.packets.is_empty()
   }
 
-  Sender { settings: Settings.new(code, stream, limit) }
+  Sender { settings: Settings.new(code, stream, limit), limit }
+}
+
+// Changes the limit at once, to any up to the starting one, which the receiver keeps. If it's
+// refused because of the open block, flush and try again. A refusal changes nothing.
+pub fn Sender.set_limit(edit self, limit: Int) fails LimitRefused {
+  overhead = header_size + @settings.code.max_overhang()
+  if limit > @settings.limit { fail :above_start(@settings.limit) }
+  if limit <= overhead { fail :too_low(overhead + 1) }
+
+  // The open block's parities are still to be sent, and their size follows its longest packet. The
+  // block may yet fill, so they need room for the whole overhang.
+  if @settings.code.parities > 0 and @packets.max_by(packet => packet.size) is some(longest) {
+    needed = overhead + longest.size
+    if limit < needed { fail :open_block_needs(needed) }
+  }
+
+  @limit = limit
 }
 
 // The most bytes that a packet may have, so that its block's parities are within the limit too.
 pub fn Sender.max_packet_size(self) -> Size {
-  claim result == @settings.limit - 20 - @settings.code.max_overhang()
+  claim result == @limit - 20 - @settings.code.max_overhang()
 
-  @settings.max_packet
+  @settings.max_packet - (@settings.limit - @limit)
 }
 
 // Returns the packet's datagram, followed by its block's parities if it fills the block.

@@ -32,6 +32,7 @@ pub type Unrecoverable = decoder.Unrecoverable
 pub type InvalidSettings = settings.InvalidSettings
 pub type Sender = sender.Sender
 pub type PacketTooLong = sender.PacketTooLong
+pub type LimitRefused = sender.LimitRefused
 pub type Receiver = receiver.Receiver
 pub type Event = receiver.Event
 pub type Packet = receiver.Packet

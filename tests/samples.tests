@@ -13,6 +13,8 @@ pub fn packets_of(lengths: [Int], seed: Int = 1) -> List<List<u8>> {
   lengths.map(length => List.filled_by(length, _ => u8(rng.below(256))))
 }
 
+pub fn sizes(datagrams: [List<u8>]) -> List<Int> { datagrams.map(datagram => datagram.size) }
+
 // All that a sender sends: the packets, and then their parities.
 pub fn shards_of(code: Code, packets: [List<u8>]) -> List<List<u8>> {
   packets + code.encode(packets)

@@ -1,13 +1,11 @@
 import codec
 import zigzag { Code, InvalidSettings, PacketTooLong, Refused, Sender }
 import ./plain
-import ./samples { packets_of }
+import ./samples { packets_of, sizes }
 
 fn longest_packet(sources: Int, parities: Int, limit: Int) -> Int {
   Sender.new(Code.new(sources, parities), stream: 7, limit).max_packet_size()
 }
-
-fn sizes(datagrams: [List<u8>]) -> List<Int> { datagrams.map(datagram => datagram.size) }
 
 test longest_packet {
   8, 4, 1472       => 1332

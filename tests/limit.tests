@@ -1,0 +1,123 @@
+// Changes a running sender's limit.
+
+import zigzag { Code, LimitRefused, PacketTooLong, Sender }
+import ./link { Sent, new_receiver, new_sender }
+import ./samples { packets_of, sizes }
+
+fn send_all(edit sender: Sender, packets: [List<u8>]) -> List<List<u8>> {
+  packets.flat_map(packet => sender.send(packet))
+}
+
+// Says what a new receiver, which has the starting limit, makes of these datagrams.
+fn heard(packets: [List<u8>], datagrams: [List<u8>]) -> Text {
+  var receiver = new_receiver()
+  sent = Sent { packets, datagrams, parities: [] }
+  sent.describe(datagrams.flat_map(datagram => receiver.receive(datagram)))
+}
+
+test "the limit goes down and up again, and the longest packet follows it" {
+  var sender = Sender.new(Code.new(8, 4), stream: 7, limit: 1472)
+  expect sender.limit == 1472
+  sender.set_limit(1232)
+  expect sender.limit == 1232 and sender.max_packet_size() == 1092
+  sender.set_limit(1472)
+  expect sender.limit == 1472 and sender.max_packet_size() == 1332
+}
+
+test "a limit above the starting one, or with no room for a packet, is refused" {
+  var sender = new_sender()
+  for limit in [101, Int.max_value()] {
+    expect sender.set_limit(limit) fails :above_start(100)
+    expect sender.limit == 100 and sender.max_packet_size() == 56
+  }
+
+  for limit in [44, 0, -1, Int.min_value()] {
+    expect sender.set_limit(limit) fails :too_low(45)
+    expect sender.limit == 100 and sender.max_packet_size() == 56
+  }
+
+  for (limit, longest) in [(45, 1), (100, 56), (100, 56)] {
+    sender.set_limit(limit)
+    expect sender.limit == limit and sender.max_packet_size() == longest
+  }
+}
+
+test "a lower limit holds at once, and its blocks are repaired" {
+  var sender = new_sender()
+  sender.set_limit(80)
+  expect sender.send(List.filled(37, 1)) fails PacketTooLong { size: 37, max: 36 }
+
+  packets = packets_of([36, 36, 36])
+  datagrams = send_all(edit sender, packets)
+  expect sizes(datagrams) == [56, 56, 56, 64, 80]
+  expect heard(packets, datagrams[2..]) == "0, 1, 2"
+}
+
+test "datagrams from before a change may arrive after those that follow it" {
+  packets = packets_of([56, 56, 56, 16, 16, 16])
+  var sender = new_sender(), datagrams = send_all(edit sender, packets[..3])
+  sender.set_limit(60)
+  datagrams += send_all(edit sender, packets[3..])
+  expect sizes(datagrams) == [76, 76, 76, 84, 100, 36, 36, 36, 44, 60]
+
+  // Packets 0 and 4 are lost.
+  expect heard(packets, [9, 8, 7, 5, 4, 3, 2, 1].map(i => datagrams[i])) == "0, 1, 2, 3, 4, 5"
+}
+
+test "a change in mid-block doesn't show in the datagrams" {
+  packets = packets_of([10, 20, 5])
+  var sender = new_sender(), steady = new_sender(), datagrams = sender.send(packets[0])
+  sender.set_limit(80)
+  datagrams += send_all(edit sender, packets[1..])
+  expect sizes(datagrams) == [30, 40, 25, 48, 64]
+  expect datagrams == send_all(edit steady, packets)
+}
+
+test "a block can take longer packets as soon as the limit rises" {
+  packets = packets_of([16, 56])
+  var sender = new_sender()
+  sender.set_limit(60)
+  var datagrams = sender.send(packets[0])
+  sender.set_limit(100)
+  datagrams += sender.send(packets[1]) + sender.flush()
+  expect sizes(datagrams) == [36, 76, 84, 92]
+  expect heard(packets, datagrams[2..]) == "0, 1"
+}
+
+test "a limit that the open block's parities could break is refused until it's flushed" {
+  packets = packets_of(each([36, 5], [5, 36], [36, 36]))
+  var sender = new_sender(), steady = new_sender()
+  expect send_all(edit sender, packets) == send_all(edit steady, packets)
+  expect sender.set_limit(79) fails :open_block_needs(80)
+  expect sender.set_limit(45) fails :open_block_needs(80)
+  expect sender.set_limit(44) fails :too_low(45)
+  expect sender.limit == 100 and sender.max_packet_size() == 56
+
+  expect sender.flush() == steady.flush()
+  sender.set_limit(45)
+  expect sender.send("a") == steady.send("a")
+}
+
+test "the limit can fall to exactly what the open block needs" {
+  var sender = new_sender()
+  _ = sender.send(List.filled(36, 1))
+  sender.set_limit(80)
+  expect sizes(send_all(edit sender, packets_of([0, 0]))) == [20, 20, 64, 80]
+}
+
+test "an open block doesn't hold the limit up if the code has no parities" {
+  var sender = Sender.new(Code.new(3, 0), stream: 7, limit: 100)
+  _ = sender.send(List.filled(72, 1))
+  sender.set_limit(29)
+  expect sizes(sender.send("a")) == [21]
+  expect sizes(if each(true, false) { sender.send("b")[1..] } else { sender.flush() }).is_empty()
+}
+
+test "a refused change says what's wrong" {
+  reasons: List<LimitRefused> = [:too_low(45), :above_start(100), :open_block_needs(80)]
+  expect reasons.map(reason => "{reason}") == [
+    "a limit under 45 bytes leaves this code no room for a packet",
+    "the limit can't go above the 100 bytes that it started at",
+    "the open block needs a limit of 80 bytes until it's flushed",
+  ]
+}
