@@ -55,6 +55,30 @@ fn largest_blocks(sources: Int, parities: Int) {
   check(next == 4 * sources, "every packet is handed over")
 }
 
+// The limit swings between its extremes, and each block loses its first packet.
+fn widest_changes(sources: Int, parities: Int) {
+  code = Code.new(sources, parities)
+  least = 21 + code.max_overhang()
+  var sender = Sender.new(code, stream: 7, max_limit), next = 0
+  var receiver = Receiver.new(code, stream: 7, max_limit, max_window)
+  for block, limit in [max_limit, least, max_limit, least] {
+    for index in 0..sources {
+      sender.set_limit(limit)
+      size = sender.max_packet_size()
+      datagrams = sender.send(packet_for(block * sources + index, size))
+      check(datagrams.all(datagram => datagram.size <= limit), "datagrams are within the limit")
+      for datagram in datagrams[if index == 0 { 1 } else { 0 }..] {
+        for event in receiver.receive(datagram) {
+          check(is_packet(event, next, size), "packets are as sent")
+          next += 1
+        }
+      }
+    }
+  }
+
+  check(next == 4 * sources, "every packet is handed over")
+}
+
 // The most blocks that a receiver can hold, in random order, all waiting for packet 0.
 fn fullest_window() {
   code = Code.new(254, 1)
@@ -92,6 +116,7 @@ fn main() {
     largest_blocks(sources, parities)
   }
 
+  for (sources, parities) in [(254, 1), (128, 127), (1, 254)] { widest_changes(sources, parities) }
   fullest_window()
   long_runs()
   Console.print("all the streams took {Clock.monotonic() - start}")

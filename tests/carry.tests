@@ -9,8 +9,15 @@ data Datagram { bytes: List<u8>, block: Size, own: Int? }
 data Span { first: Int, count: Size }
 data Stream { packets: List<List<u8>> = [], blocks: List<Span> = [], sent: List<Datagram> = [] }
 
-// Sends blocks that have these numbers of packets.
-fn send_blocks(edit rng: random.Rng, code: Code, limit: Int, counts: [Int]) -> Stream {
+// Sends blocks that have these numbers of packets. If the limit `varies`, it tries a new one after
+// each packet.
+fn send_blocks(
+  edit rng: random.Rng,
+  code: Code,
+  limit: Int,
+  counts: [Int],
+  varies: Bool = false,
+) -> Stream {
   var sender = Sender.new(code, stream: 7, limit), stream = Stream {}
   for block, count in counts {
     stream.blocks.push(Span { first: stream.packets.size, count })
@@ -22,6 +29,9 @@ fn send_blocks(edit rng: random.Rng, code: Code, limit: Int, counts: [Int]) -> S
       stream.sent.push(Datagram { bytes: datagrams[0], block, own: stream.packets.size })
       stream.packets.push(packet)
       parities.extend(datagrams[1..])
+      if varies {
+        sender.set_limit(rng.between(21 + code.max_overhang(), limit)) catch :open_block_needs(_) {}
+      }
     }
 
     parities += sender.flush()
@@ -92,7 +102,7 @@ fn any_steps(edit rng: random.Rng, datagrams: Size, delay: Size) -> List<Int?> {
   timed.sorted_by(((time, _)) => time).map(((_, step)) => step)
 }
 
-fn compare_any_stream(edit rng: random.Rng, code: Code, blocks: Size) {
+fn compare_any_stream(edit rng: random.Rng, code: Code, blocks: Size, varies: Bool = false) {
   limit = 20 + code.max_overhang() + rng.between(1, 80)
   window = code.sources + rng.below(3 * code.sources)
   counts = List.filled_by(blocks, _ => if rng.below(2) == 0 {
@@ -101,13 +111,19 @@ fn compare_any_stream(edit rng: random.Rng, code: Code, blocks: Size) {
     rng.between(1, code.sources)
   })
 
-  stream = send_blocks(edit rng, code, limit, counts)
+  stream = send_blocks(edit rng, code, limit, counts, varies)
   compare(code, limit, window, stream, any_steps(edit rng, stream.sent.size, rng.below(4 * window)))
 }
 
 test "generated streams match the plain version" (seed: Int) {
   var rng = random.new(seed)
   compare_any_stream(edit rng, Code.new(rng.between(1, 7), rng.between(0, 5)), blocks: 12)
+}
+
+test "generated streams whose limit keeps changing match the plain version" (seed: Int) {
+  var rng = random.new(seed)
+  code = Code.new(rng.between(1, 7), rng.between(0, 5))
+  compare_any_stream(edit rng, code, blocks: 12, varies: true)
 }
 
 test "streams with the largest codes match the plain version" {

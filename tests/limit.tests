@@ -1,5 +1,6 @@
 // Changes a running sender's limit.
 
+import random
 import zigzag { Code, LimitRefused, PacketTooLong, Sender }
 import ./link { Sent, new_receiver, new_sender }
 import ./samples { packets_of, sizes }
@@ -120,4 +121,59 @@ test "a refused change says what's wrong" {
     "the limit can't go above the 100 bytes that it started at",
     "the open block needs a limit of 80 bytes until it's flushed",
   ]
+}
+
+// Fills a copy of the open block with empty packets, and measures its parities.
+fn longest_parity_to_come(sender: Sender, held: Size, code: Code) -> Int {
+  if held == 0 { return 0 }
+  var trial = copy sender
+  for _ in held + 1..code.sources { _ = trial.send("") }
+  sizes(trial.send("")[1..]).max() else 0
+}
+
+// The steady sender's limit never changes, and it's spared the packets that the other refuses.
+test "changes only decide which packets are taken, and aren't refused without need" (seed: Int) {
+  var rng = random.new(seed)
+  code = Code.new(rng.between(1, 6), rng.between(0, 5))
+  overhead = 20 + code.max_overhang()
+  start = overhead + rng.between(1, 12)
+  var sender = Sender.new(code, stream: 7, start), steady = Sender.new(code, stream: 7, start)
+  var limit = start, held = 0
+  for _ in 0..100 {
+    var datagrams = List<List<u8>>()
+    match rng.below(10) {
+      0 => {
+        datagrams = sender.flush()
+        expect datagrams == steady.flush()
+        held = 0
+      }
+      1..=4 => {
+        wanted = rng.between(overhead - 1, start + 1)
+        needed = longest_parity_to_come(steady, held, code)
+        if wanted > start {
+          expect sender.set_limit(wanted) fails :above_start(most) and most == start
+        } else if wanted <= overhead {
+          expect sender.set_limit(wanted) fails :too_low(least) and least == overhead + 1
+        } else if wanted < needed {
+          expect sender.set_limit(wanted) fails :open_block_needs(least) and least == needed
+        } else {
+          sender.set_limit(wanted)
+          limit = wanted
+        }
+      }
+      else => {
+        packet = rng.bytes(rng.between(0, limit - overhead + 1))
+        if packet.size > limit - overhead {
+          expect sender.send(packet) fails PacketTooLong { .. }
+        } else {
+          datagrams = sender.send(packet)
+          expect datagrams == steady.send(packet)
+          held = (held + 1) % code.sources
+        }
+      }
+    }
+
+    expect sender.limit == limit and sender.max_packet_size() == limit - overhead
+    expect datagrams.all(datagram => datagram.size <= limit)
+  }
 }
