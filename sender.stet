@@ -2,7 +2,7 @@
 
 import ./code { Code, overhang_is_bounded }
 import ./datagram { First, Header, is_datagram, write }
-import ./format { is_parity }
+import ./format { is_parity, longest_of }
 import ./settings { InvalidSettings, Settings, are_allowed, header_size }
 
 pub type Sender {
@@ -17,7 +17,9 @@ pub type Sender {
   claim 20 + @settings.code.max_overhang() < @limit <= @settings.limit
   claim @packets.size < @settings.code.sources
   claim every packet in @packets { packet.size <= @settings.max_packet }
+  claim @settings.code.parities == 0 or leave_room(@packets, @settings.code, @limit)
   claim every method { @settings == old @settings }
+  claim every method except [set_limit] { @limit == old @limit }
 
 pub data PacketTooLong { size: Size, max: Size }
 
@@ -57,6 +59,17 @@ pub fn Sender.new(code: Code, stream: u32, limit: Int) -> Sender fails InvalidSe
 // Changes the limit at once, to any up to the starting one, which the receiver keeps. If it's
 // refused because of the open block, flush and try again. A refusal changes nothing.
 pub fn Sender.set_limit(edit self, limit: Int) fails LimitRefused {
+  claim never panics
+  claim terminates
+  claim succeeds
+    == (are_allowed(@settings.code, limit)
+      and limit <= @settings.limit
+      and (@settings.code.parities == 0 or leave_room(@packets, @settings.code, limit)))
+  claim if fails { identical(self, old self) }
+  claim if succeeds {
+    @limit == limit and @first == old @first and @packets == old @packets
+  }
+
   overhead = header_size + @settings.code.max_overhang()
   if limit > @settings.limit { fail :above_start(@settings.limit) }
   if limit <= overhead { fail :too_low(overhead + 1) }
@@ -86,7 +99,7 @@ pub fn Sender.send(edit self, packet: [u8]) -> List<List<u8>> fails PacketTooLon
   claim fails == (packet.size > @max_packet_size())
   claim if fails { identical(self, old self) }
   claim if succeeds {
-    every datagram in result { datagram.size <= @settings.limit }
+    every datagram in result { datagram.size <= @limit }
   }
 
   spec block = old @packets + [packet]
@@ -121,7 +134,7 @@ pub fn Sender.flush(edit self) -> List<List<u8>> {
   claim never panics except [numbers_ran_out]
   claim before numbers_ran_out() { old @first > (1 << 62) - 255 }
   claim terminates
-  claim every datagram in result { datagram.size <= @settings.limit }
+  claim every datagram in result { datagram.size <= @limit }
   claim @first == old @first + old @packets.size and @packets.is_empty()
   claim if old @packets.is_empty() {
     result.is_empty()
@@ -139,6 +152,10 @@ fn close(settings: Settings, edit first: First, edit packets: List<List<u8>>) ->
   claim never panics except [numbers_ran_out]
   claim before numbers_ran_out() { old first > (1 << 62) - 255 }
   claim are_parities(result, settings, old first, old packets)
+  claim every datagram in result {
+    datagram.size <= 20 + longest_of(old packets) + settings.code.max_overhang()
+  }
+
   claim first == old first + old packets.size and packets.is_empty()
 
   // A short block has a code of its own, whose overhang is no greater.
@@ -167,6 +184,11 @@ fn close(settings: Settings, edit first: First, edit packets: List<List<u8>>) ->
 fn numbers_ran_out() -> never { panic("the stream has run out of packet numbers") }
 
 // The claims are written in terms of these definitions.
+
+// Whether a full block's parities would be within the limit, as far as these packets decide it.
+pub spec fn leave_room(packets: [[u8]], code: Code, limit: Int) -> Bool {
+  every packet in packets { 20 + packet.size + code.max_overhang() <= limit }
+}
 
 // Whether the bytes are the datagram of the packet at this index in the block that begins at
 // `first`.
