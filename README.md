@@ -45,10 +45,11 @@ That prints packets 0, 1 and 2, then `lost 3 to 3`, and then packet 4.
 | Call | What it does |
 |-|-|
 | `Sender.new(code, stream, limit)` | Takes a code of up to 255 shards, a 32-bit stream number, and the most bytes in a datagram, up to 65,507. |
-| `sender.max_packet_size()` | The limit, less the 20-byte header and the code's overhang. |
+| `sender.limit`, `sender.set_limit(limit)` | Says what the limit is now, and changes it, as shown below. |
+| `sender.max_packet_size()` | The present limit, less the 20-byte header and the code's overhang. |
 | `sender.send(packet)` | Returns the packet's datagram, and after a block's kth packet its m parities too. A longer packet fails with `PacketTooLong`, and takes no number. |
 | `sender.flush()` | Closes a block early, and returns its m parities. Call it when the stream pauses or ends, or its last packets have no protection. |
-| `Receiver.new(code, stream, limit, window)` | Takes the sender's settings, and a window of k to 65,536 packets. Once it knows that packet n was sent, it gives up on missing packets up to n − window. |
+| `Receiver.new(code, stream, limit, window)` | Takes the settings that the sender started with, and a window of k to 65,536 packets. Once it knows that packet n was sent, it gives up on missing packets up to n − window. |
 | `receiver.receive(datagram)` | Returns the packets, and the runs of losses, that now come next. An exact repeat, or a datagram too late to help, returns none. |
 | `receiver.stop_waiting()` | Gives up on every missing packet up to the highest that's known to have been sent. Call it at a deadline or at the end. The stream can go on. |
 
@@ -64,6 +65,39 @@ With the 1,472 bytes that UDP usually has room for:
 | 32 + 8 | 452 bytes | 120 ns | 210 ns |
 
 The times are from bench/carry.stet, which sends ten million of the longest packets across a link that loses one datagram in ten, in bursts. They include parities and repairs, on one core of an Intel Xeon server with AVX-512. With AVX2, sending took up to 30% longer, and receiving up to 10%. **It hasn't been timed on a phone.**
+
+### Changing the limit
+When the path changes, call `sender.set_limit`. The limit can go down, and up again as far as the starting one, so start with the largest that you may want. The receiver isn't told, and keeps the starting limit.
+
+```stet
+import fec/zigzag { Code, Sender }
+
+fn main() {
+  var sender = Sender.new(Code.new(sources: 8, parities: 4), stream: 7, limit: 1472)
+  var datagrams = sender.send(List.filled(1332, 0))
+
+  // That packet's parities would be over the new limit, so its block has to be closed first.
+  sender.set_limit(1232) catch :open_block_needs(_) {
+    datagrams += sender.flush()
+    sender.set_limit(1232)
+  }
+
+  Console.print("{datagrams.size} datagrams so far")
+  Console.print("limit {sender.limit}, longest packet {sender.max_packet_size()}")
+}
+```
+
+That prints `5 datagrams so far`, and `limit 1232, longest packet 1092`.
+
+A change takes effect at once. It gives no datagrams and doesn't close the block, and packet numbers go on without a gap. Changing to the present limit does nothing. A refusal changes nothing, and is the first of these `LimitRefused` that applies:
+
+| Reason | When | n is |
+|-|-|-|
+| `:above_start(n)` | The limit is above the starting one. | The starting limit |
+| `:too_low(n)` | It has no room for a one-byte packet. | The least limit that has |
+| `:open_block_needs(n)` | The open block has a packet that's too long for it, so the parities still to come could be over it. A code with no parities never gets this. | The least limit that the block allows |
+
+After `:open_block_needs`, flush and try again, or try again once the block has filled. Either way, that block's parities go out under the old limit, so a path that has already shrunk may drop them.
 
 ### The header
 A datagram is these 20 bytes, and then one shard. The numbers are big-endian.
@@ -179,9 +213,10 @@ These hold for every code and every input. They're about the code that runs, wit
 
 For streams, with any settings:
 - Exactly the settings above are accepted. `send` refuses exactly the packets that are too long, and then changes nothing.
-- **No datagram is over the limit.** `send` and `flush` return exactly the datagrams above, numbered without gaps, with the header above and the parities of "The format".
+- `set_limit` accepts exactly the limits above, and changes only the limit. **A refused change leaves the sender exactly as it was.** No other call changes the limit.
+- **No datagram is over the limit that the sender has when it returns it.** `send` and `flush` return exactly the datagrams above, numbered without gaps, with the header above and the parities of "The format".
 - **The player hears of each packet at most once, in order and with none skipped,** whatever bytes arrive. A refusal changes nothing.
-- **Each packet is handed over exactly as it was sent, and is never reported lost if it, or enough of its block, has arrived.** It's handed over as soon as the earlier ones have been heard of, and its block's datagrams are never refused. That holds for any loss, repeats and order, as long as no forged or damaged datagram is accepted whose header puts it in that block, or in one that overlaps it.
+- **Each packet is handed over exactly as it was sent, and is never reported lost if it, or enough of its block, has arrived.** It's handed over as soon as the earlier ones have been heard of, and its block's datagrams are never refused. That holds for any loss, repeats, order and changes of the sender's limit, as long as no forged or damaged datagram is accepted whose header puts it in that block, or in one that overlaps it.
 - `receive` reports lost only packets that are a window behind the highest shown, and leaves none of those waiting. `stop_waiting` tells of every packet up to the highest shown, and no others.
 - **No datagram can make the receiver panic or run forever.** Between calls it holds at most `window + k - 1` shards, in at most as many blocks, and none is longer than `limit - 20` bytes.
 
@@ -202,8 +237,8 @@ The lemmas are in proofs/. puzzle.stet defines what unzipping makes of any block
 ## What's only tested
 - That the same loss is recognized in a block of any size, that a decoder only forgets a schedule when it's full, and that it forgets the one that it has gone longest without seeing.
 - That neighbouring losses make one run, whose cost doesn't grow with its length, and that a stream's schedules are reused.
-- Which reason a refused datagram gets, which datagrams contradict each other, that repeats and late datagrams are ignored, and that a damaged block isn't tried again.
-- The words of each failure, and the numbers in `InvalidCode`, `WrongPacketCount`, `InvalidSettings` and `PacketTooLong`.
+- Which reason a refused datagram or change of limit gets, which datagrams contradict each other, that repeats and late datagrams are ignored, and that a damaged block isn't tried again.
+- The words of each failure, and the numbers in `InvalidCode`, `WrongPacketCount`, `InvalidSettings`, `LimitRefused` and `PacketTooLong`.
 - That format.stet means what "The format" says. The encoder is compared with parities that were worked by hand, and with a plain version.
 
-The tests also check the proved rules on real runs. They try every set of shards of every code up to 6 + 6. They compare the encoder and the decoder with plain versions, on generated blocks up to 80 + 14, and on junk and wrong sizes up to 80 + 80. test/large.stet adds 16 MiB packets, a million packets, 256 losses at once, and one huge packet among tiny ones. Streams are compared with a plain receiver, under generated loss, repeats, delays and flushes, and are given forged datagrams. test/stream.stet adds the largest codes, limit and window. test/import.sh runs the examples above from another project.
+The tests also check the proved rules on real runs. They try every set of shards of every code up to 6 + 6. They compare the encoder and the decoder with plain versions, on generated blocks up to 80 + 14, and on junk and wrong sizes up to 80 + 80. test/large.stet adds 16 MiB packets, a million packets, 256 losses at once, and one huge packet among tiny ones. Streams are compared with a plain receiver, under generated loss, repeats, delays, flushes and changes of limit, and are given forged datagrams. A sender whose limit changes is compared, byte for byte, with one whose limit doesn't. test/stream.stet adds the largest codes, limit and window. test/import.sh runs the examples above from another project.
