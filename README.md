@@ -44,7 +44,7 @@ That prints packets 0, 1 and 2, then `lost 3 to 3`, and then packet 4.
 
 | Call | What it does |
 |-|-|
-| `Sender.new(code, stream, limit)` | Takes a code of up to 255 shards, a 32-bit stream number, and the most bytes in a datagram, up to 65,507. |
+| `Sender.new(code, stream, limit)` | Takes a code of up to 255 shards, a 32-bit stream number, and the most bytes in a datagram, up to 65,507. That limit needs room for the header, the code's overhang and a one-byte packet. |
 | `sender.limit`, `sender.set_limit(limit)` | Says what the limit is now, and changes it, as shown below. |
 | `sender.max_packet_size()` | The present limit, less the 20-byte header and the code's overhang. |
 | `sender.send(packet)` | Returns the packet's datagram, and after a block's kth packet its m parities too. A longer packet fails with `PacketTooLong`, and takes no number. |
@@ -199,33 +199,44 @@ bench/main.stet times single calls. These are with AVX-512, and packets of 1,316
 Most of the work is sliding packets into parities, or out of them again. quad.stet does that for four packets and the first eight parities at once. Further parities, and blocks of fewer than four packets or of very short ones, go a packet at a time through mix.stet, which is slower.
 
 ## What's proved
-These hold for every code and every input. They're about the code that runs, with its quads and unrolled loops.
-- **Any k different shards give back the packets,** byte for byte and at their lengths, in any order and with any repeats. So intact shards are never called damaged. That's proved for `repair`, for `decode`, and in proved.stet for `encode` followed by `decode`.
+These hold for every code and every input. They're about the optimized code that runs, and not a model of it.
+
+For single blocks:
+- **Any k different intact shards give back the packets,** byte for byte and at their lengths, in any order and with any repeats. So intact shards are never called damaged. That's proved for `repair`, for `decode`, and in proved.stet for `encode` followed by `decode`.
 - `encode` returns m parities whenever it's given k packets. They're exactly the ones in "The format", which format.stet states for the proofs, and none is longer than the longest packet by more than the bound.
 - A shard that arrived is never rewritten, by `add` or by `repair`, and `decode` returns each packet that arrived as it was. A failed `add` or `repair` leaves the block unchanged.
 - `add` and `decode` refuse a shard exactly when its index is outside the code, or it's a repeat with other bytes. The failure says which, and has that shard's index.
 - `repair` fails with `:too_few(n)` exactly when it has n fewer different shards than k, and so does `decode` if it refuses none of them. `needed` gives the same n.
 - **What a decoder did before never affects a repair.** Any two decoders repair a block to the same bytes or fail in the same way, even if its shards are damaged. `decode` gives the same packets or failure as `repair` does for a block of the same shards. So neither a remembered schedule nor the old bytes in the workspace can show in a packet.
-- `repair` rebuilds the missing packets and nothing else, from the lowest parities that arrived. If a packet is missing and there are enough shards, it fails with `:damaged` exactly when those parities' sizes disagree on the length of the longest packet, or the longest packet, arrived or rebuilt, has another length. So each parity that a repair used is the size that `encode` would make it for the packets that come back.
+- `repair` rebuilds the missing packets and nothing else, from the lowest parities that arrived. Each of those parities' sizes says how long the block's longest packet is. The repair fails with `:damaged` exactly when they disagree with each other, or with the packets once they're rebuilt.
 - **No shard can make a call panic or run forever,** whatever its index or bytes, unless k times its size is over 2^46 bytes, which is 70 terabytes. Nor can any packets that are given to `encode`.
-- After `repair`, the decoder has that loss's schedule, and `schedules_built` has only risen if it didn't have it before. A decoder never holds more than `max_schedules` of them.
+- A repair only works out a schedule if the decoder doesn't remember one for that loss, and the decoder then remembers it. `decoder.schedules_built` counts those times. A decoder never holds more than `max_schedules` schedules.
 - Between blocks, a decoder's workspace is at most 64 KiB, after a failed repair as well as a good one.
 
-For streams, with any settings:
-- Exactly the settings above are accepted. `send` refuses exactly the packets that are too long, and then changes nothing.
-- `set_limit` accepts exactly the limits above, and changes only the limit. **A refused change leaves the sender exactly as it was.** No other call changes the limit.
-- **No datagram is over the limit that the sender has when it returns it.** `send` and `flush` return exactly the datagrams above, numbered without gaps, with the header above and the parities of "The format".
-- **The player hears of each packet at most once, in order and with none skipped,** whatever bytes arrive. A refusal changes nothing.
-- **Each packet is handed over exactly as it was sent, and is never reported lost if it, or enough of its block, has arrived.** It's handed over as soon as the earlier ones have been heard of, and its block's datagrams are never refused. That holds for any loss, repeats, order and changes of the sender's limit, as long as no forged or damaged datagram is accepted whose header puts it in that block, or in one that overlaps it.
-- `receive` reports lost only packets that are a window behind the highest shown, and leaves none of those waiting. `stop_waiting` tells of every packet up to the highest shown, and no others.
+For a stream's settings, and its sender:
+- `Sender.new` and `Receiver.new` accept exactly the settings that "A stream" allows.
+- `send` refuses exactly the packets that are longer than `max_packet_size()`, and then changes nothing.
+- `set_limit` refuses a limit exactly when one of the three reasons in "Changing the limit" applies. **A refused change leaves the sender exactly as it was,** and an accepted one changes only the limit. No other call changes the limit.
+- **No datagram is over the limit that the sender has when it returns it.**
+- `send` and `flush` return exactly the datagrams that "A stream" describes, with the parities of "The format". Packets are numbered without gaps.
+
+For a receiver, whatever bytes arrive:
+- **The player hears of each packet at most once, in order and with none skipped.** A refusal changes nothing.
+- `receive` gives up on a missing packet exactly when it learns of one that's a window or more ahead. `stop_waiting` hands over or gives up on every packet up to the highest that it knows of, and no others.
 - **No datagram can make the receiver panic or run forever.** Between calls it holds at most `window + k - 1` shards, in at most as many blocks, and none is longer than `limit - 20` bytes.
+
+For the intact datagrams of one sender, and a receiver with the settings that it started with, under any loss, repeats, order and changes of limit:
+- **Each packet that's handed over is exactly as it was sent.**
+- **A packet is only reported lost if neither it nor enough of its block has arrived by then.** Otherwise it's handed over as soon as the earlier ones have been heard of.
+- None of those datagrams is refused.
+
+A receiver may also accept a datagram that's forged, damaged, or from a restarted sender with the same stream number. Those last three rules then only hold for the blocks that don't overlap the one in its header. If it names a packet far ahead, the receiver gives up on the real packets before they arrive.
 
 ### Where the proofs stop
 - Running out of memory isn't covered, and nor is how long a call takes. Nothing limits a shard's size, so your transport has to.
-- `repair` and `decode` are allowed two panics. One is proved to need a shard as vast as that, and the other a decoder whose `schedules_built` has reached 2^56.
-- `receive` is allowed only the second of those. `send` and `flush` are allowed one, which takes nearly 2^62 packets.
+- Three panics remain, each proved to need a vast number. `repair` and `decode` can panic if k times a shard's size is over 2^46 bytes. They and `receive` can once a decoder has worked out 2^56 schedules. `send` and `flush` can after nearly 2^62 packets.
 - The stream's claims are about single calls, and each call keeps true what the next one needs. sent.stet defines what they assume of a datagram, and proved.stet shows that a sender's meet that.
-- The receiver's bound is proved in shards. The formula in bytes was only measured, on full windows of small and large packets.
+- The receiver's bound is proved in shards. The formula in bytes was only measured, and some settings exceed it by nearly a tenth (REVIEWS.md).
 - The 64 KiB is the size of the workspace's two lists. It leaves out their spare capacity, the allocator's rounding, and the remembered schedules. A schedule for a large loss takes about 60 bytes for each lost packet.
 - Damage that leaves the sizes and lengths possible gives wrong packets.
 - What a block holds is stated in terms of `block.shard`, so its two lines are part of the claims. The standard library's claims, such as those of its LRU cache and sorted map, are assumed.
@@ -237,6 +248,7 @@ The lemmas are in proofs/. puzzle.stet defines what unzipping makes of any block
 ## What's only tested
 - That the same loss is recognized in a block of any size, that a decoder only forgets a schedule when it's full, and that it forgets the one that it has gone longest without seeing.
 - That neighbouring losses make one run, whose cost doesn't grow with its length, and that a stream's schedules are reused.
+- That `receive` refuses a datagram that's cut, padded, or from another stream or code. That's only proved of the function that it calls to read the header.
 - Which reason a refused datagram or change of limit gets, which datagrams contradict each other, that repeats and late datagrams are ignored, and that a damaged block isn't tried again.
 - The words of each failure, and the numbers in `InvalidCode`, `WrongPacketCount`, `InvalidSettings`, `LimitRefused` and `PacketTooLong`.
 - That format.stet means what "The format" says. The encoder is compared with parities that were worked by hand, and with a plain version.
