@@ -1,7 +1,7 @@
 # Notes
 
 ## Open questions
-- **Is it right to refuse a lower limit while the open block has a packet that's too long for it?** The ticket asks for a change at any point, but that block's parities could be over the new limit. Sending them would break rule 8, dropping or cutting them would break rule 10, and a change mayn't close the block. So it's refused, and the caller can flush and change it then. The price is that those parities go out under the old limit, and the new path may drop them.
+None.
 
 ## Rules that must always hold
 1. Any k different shards of a block of k packets give me all my packets back, byte for byte and at their original lengths.
@@ -15,9 +15,10 @@
 9. No datagram can crash my player, or grow the receiver's memory past a bound that its settings give.
 10. However often I change the limit, my player carries on with the same receiver, which never refuses an intact datagram of mine, and repairs as much as it would have.
 11. A change that's refused leaves my sender exactly as it was.
+12. If every datagram that I give my receiver is far behind, it says so, with the exact count.
 
 ## Other rules
-- The owner has settled these: a word is 8 bytes, the overhang bound is README.md's, there's no checksum or re-encoding, a repair uses the lowest parities alone, no code is taken from the network, a parity of the wrong size is damage and not a contradiction, and a damaged block isn't tried again.
+- The owner has settled these: a word is 8 bytes, the overhang bound is README.md's, there's no checksum or re-encoding, a repair uses the lowest parities alone, no code is taken from the network, a parity of the wrong size is damage and not a contradiction, a damaged block isn't tried again, and a lower limit is refused while the open block has a packet that's too long for it.
 - A code has 1 to 2^26 sources and 0 to 2^26 parities. The upper limit keeps the overhang within a Size. Packets may have any length, including 0.
 - An exact repeat of a shard is ignored. A repeat with other bytes is refused as `:conflicting`, and the first stays. An index outside the code is refused as `:no_such_shard`. Either one makes `decode` fail.
 - Fewer than k shards are always too few, even where the packets are so short that a search could recover them.
@@ -34,6 +35,7 @@
 - Packets are numbered from 0. A block ends at its kth packet or at a flush, and then gives its m parities. A block of c packets is encoded as c + m, so any c of its datagrams restore it.
 - The receiver repairs a block as soon as it has enough shards, and hands over each packet as soon as all the earlier ones have been handed over or reported lost.
 - A packet's datagram shows that packet, and a parity shows its block's last. Showing packet n gives up on missing packets up to n − window, and stopping waiting gives up on all that have been shown. Neighbours that one call gives up on make one run.
+- A datagram that isn't refused is far behind or not by the packet that it shows alone, even if it's a repeat, is ignored, or helps a repair. The count of them stops at 2^63 − 1, since going further would break rule 9.
 - A packet that was reported lost is never handed over, but its datagram still helps to repair the rest of its block.
 - A datagram contradicts what's held if it has other bytes for a shard that's held or rebuilt, or if it disagrees about where a block begins or ends. The first to arrive stays. A refusal changes nothing.
 - A packet that's longer than the starting limit allows, or a parity that's too long or too short for any such packets, has a header that no sender would write, even if it's within the limit.
