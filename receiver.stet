@@ -20,6 +20,9 @@ pub type Receiver {
   next: Int = 0,
   // One more than the number of the highest packet that's known to have been sent.
   shown: Int = 0,
+  // How many datagrams in a row have shown a packet that's a window or more below that one. If it
+  // keeps rising, a corrupted number has probably taken the receiver past the real stream.
+  pub readonly far_behind: Int = 0,
 }
   claim @backlog.settings.code.sources <= @window <= 65_536
   claim every method {
@@ -67,8 +70,8 @@ pub fn Receiver.new(code: Code, stream: u32, limit: Int, window: Int) -> Receive
   Receiver { window, decoder: Decoder.new(), backlog: Backlog.new(settings) }
 }
 
-// Returns what the player can now hear, in order. A datagram that's refused changes nothing, and
-// nor does an exact repeat, or one that's too late to help.
+// Returns what the player can now hear, in order. A datagram that's refused changes nothing. An
+// exact repeat, or one that's too late to help, only changes `far_behind`.
 pub fn Receiver.receive(edit self, datagram: [u8]) -> List<Event> fails Refused {
   claim never panics except [out_of_memory, count_is_full]
   claim out_of_memory never called
@@ -119,6 +122,9 @@ pub fn Receiver.receive(edit self, datagram: [u8]) -> List<Event> fails Refused 
   }
 
   if @backlog.contradicts(header, shard) { fail :conflicting }
+
+  // No datagram may cause a panic, even after the centuries that it would take to fill the count.
+  @far_behind = if header.end() <= @shown - @window { @far_behind.saturating_add(1) } else { 0 }
   if @backlog.is_too_late(header) { return [] }
 
   @backlog.add(edit @decoder, header, shard)

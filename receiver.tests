@@ -12,3 +12,13 @@ test "a loss that recurs in later blocks needs just one schedule" {
 
   expect heard == 30 and receiver.decoder.schedules_built == 1
 }
+
+test "a full count of datagrams that are far behind doesn't panic" {
+  code = Code.new(1, 0)
+  var sender = Sender.new(code, stream: 7, limit: 100)
+  var receiver = Receiver.new(code, stream: 7, limit: 100, window: 1)
+  first = sender.send("a")[0]
+  _ = receiver.receive(sender.send("b")[0])
+  receiver.far_behind = Int.max_value()
+  expect receiver.receive(first).is_empty() and receiver.far_behind == Int.max_value()
+}

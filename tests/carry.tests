@@ -43,12 +43,20 @@ fn send_blocks(
   stream
 }
 
-type Plain { window: Int, arrived: Set<Int> = Set(), next: Int = 0, highest: Int = -1 }
+type Plain {
+  window: Int,
+  arrived: Set<Int> = Set(),
+  next: Int = 0,
+  highest: Int = -1,
+  far_behind: Int = 0,
+}
 
 fn Plain.receive(edit self, stream: Stream, which: Int) -> List<Event> {
   @arrived.add(which)
   block = stream.blocks[stream.sent[which].block]
-  @highest = max(@highest, stream.sent[which].own else (block.first + block.count - 1))
+  shown = stream.sent[which].own else (block.first + block.count - 1)
+  @highest = max(@highest, shown)
+  @far_behind = if @highest - shown >= @window { @far_behind + 1 } else { 0 }
   @hand_over(stream, @highest - @window)
 }
 
@@ -84,6 +92,8 @@ fn compare(code: Code, limit: Int, window: Int, stream: Stream, steps: [Int?]) {
     } else {
       expect receiver.stop_waiting() == plain.hand_over(stream, plain.highest)
     }
+
+    expect receiver.far_behind == plain.far_behind
   }
 }
 

@@ -14,7 +14,15 @@ pub data Sent { packets: List<List<u8>>, datagrams: List<List<u8>>, parities: Li
 
 // Sends this many packets, and flushes after those whose numbers are in `flushes`.
 pub fn send(count: Size, flushes: [Int] = []) -> Sent {
-  packets = packets_of(List.filled_by(count, number => 5 + number % 4))
+  send_packets(packets_of(List.filled_by(count, number => 5 + number % 4)), flushes)
+}
+
+// Sends `ball 0` to `ball 8`, which fill three blocks.
+pub fn send_balls() -> Sent {
+  send_packets(List.filled_by(9, n => concat(["ball {n}"])), [])
+}
+
+fn send_packets(packets: List<List<u8>>, flushes: [Int]) -> Sent {
   var sender = new_sender(), sent = Sent { packets, datagrams: [], parities: [] }
   for number, packet in packets {
     datagrams = sender.send(packet)
@@ -24,6 +32,17 @@ pub fn send(count: Size, flushes: [Int] = []) -> Sent {
   }
 
   sent
+}
+
+// All the datagrams of a stream of full blocks, in the order that they were sent.
+pub fn Sent.in_order(self) -> List<List<u8>> {
+  var all = List<List<u8>>()
+  for block in 0..@packets.size / 3 {
+    all.extend(@datagrams[3 * block..][..3])
+    all.extend(@parities[2 * block..][..2])
+  }
+
+  all
 }
 
 // Describes events as in "lost 0-1, 2, 3", and calls a packet wrong if it isn't the one sent.
