@@ -52,6 +52,7 @@ That prints packets 0, 1 and 2, then `lost 3 to 3`, and then packet 4.
 | `Receiver.new(code, stream, limit, window)` | Takes the settings that the sender started with, and a window of k to 65,536 packets. Once it knows that packet n was sent, it gives up on missing packets up to n − window. |
 | `receiver.receive(datagram)` | Returns the packets, and the runs of losses, that now come next. An exact repeat, or a datagram too late to help, returns none. |
 | `receiver.stop_waiting()` | Gives up on every missing packet up to the highest that's known to have been sent. Call it at a deadline or at the end. The stream can go on. |
+| `receiver.far_behind` | How many datagrams in a row have been far behind. If it keeps rising, make a new receiver, as shown below. |
 
 `receive` refuses a datagram as `:over_limit`, `:cut`, `:padded`, `:other_stream(n)`, `:other_code`, `:bad_header` or `:conflicting`. That changes nothing, so catch the failure and carry on. A new sender counts from 0 again, so give it a new stream number, and a new receiver.
 
@@ -99,6 +100,51 @@ A change takes effect at once. It gives no datagrams and doesn't close the block
 
 After `:open_block_needs`, flush and try again, or try again once the block has filled. Either way, that block's parities go out under the old limit, so a path that has already shrunk may drop them.
 
+### Recovering from a corrupted number
+One flipped bit can make a datagram name a packet far ahead. The receiver can't tell that from a long outage, so it reports the packets between as lost, and then returns nothing for the real datagrams. Only a new receiver recovers, and `receiver.far_behind` is the sign to make one.
+
+A datagram is *far behind* if the packet that it shows is a window or more below the highest that's known to have been sent. A packet's datagram shows that packet, and a parity shows its block's last. `far_behind` starts at 0, and counts such datagrams in a row. Any other datagram sets it back to 0, except that a refused one leaves it alone. So does `stop_waiting`.
+
+```stet
+import fec/zigzag { Code, Event, Receiver, Sender }
+
+// More datagrams than the link is likely to deliver a window late, one after another.
+const patience = 9
+
+fn play(events: [Event]) {
+  for event in events {
+    if event is :packet(packet) { Console.print(packet.bytes.utf8_lossy()) }
+  }
+}
+
+fn main() {
+  code = Code.new(sources: 3, parities: 2)
+  stream = u32(Random.below(1 << 32))
+  var sender = Sender.new(code, stream, limit: 100), datagrams = List<List<u8>>()
+  for ball in 0..9 { datagrams += sender.send("ball {ball}") }
+
+  // The first datagram now names packet 16,777,216.
+  datagrams[0][12] ^= 1
+
+  var receiver = Receiver.new(code, stream, limit: 100, window: 6)
+  for datagram in datagrams {
+    events = receiver.receive(datagram) catch _ { continue }
+    play(events)
+    if receiver.far_behind >= patience {
+      Console.print("starting again")
+      receiver = Receiver.new(code, stream, limit: 100, window: 6)
+    }
+  }
+
+  play(receiver.stop_waiting())
+}
+```
+
+That prints `starting again`, and then balls 6, 7 and 8.
+
+- **Delayed datagrams count too,** and so do late repeats. So a healthy stream can raise the count for a while. Wait for more than your link would delay together.
+- **The new receiver may report packets that the old one already has,** as packets or as lost, since it starts from packet 0. If your player mustn't play one twice, it has to skip those that it has played. Don't go by the old receiver's losses, which reach up to the corrupted number.
+
 ### The header
 A datagram is these 20 bytes, and then one shard. The numbers are big-endian.
 
@@ -125,7 +171,7 @@ During a call, a repair needs room for about three more blocks. The packets that
 - have any bytes handed over as a packet that hasn't arrived yet, or make a repair give wrong packets
 - make a block prove damaged, so that its missing packets stay missing
 - get the real datagrams that it contradicts refused, since the first to arrive stays
-- end the stream for that receiver, by naming a packet far ahead. Everything a window behind that one is reported lost, and the real datagrams are then too late. Only a new receiver recovers.
+- end the stream for that receiver, by naming a packet far ahead. Everything a window behind that one is reported lost, and the real datagrams are then too late. `far_behind` then rises, and only a new receiver recovers.
 
 It can't crash the player, break the memory bound, or make it hear of a packet twice or out of order. A run can be 2^62 packets long, so don't loop over one.
 
@@ -223,6 +269,7 @@ For a stream's settings, and its sender:
 For a receiver, whatever bytes arrive:
 - **The player hears of each packet at most once, in order and with none skipped.** A refusal changes nothing.
 - `receive` gives up on a missing packet exactly when it learns of one that's a window or more ahead. `stop_waiting` hands over or gives up on every packet up to the highest that it knows of, and no others.
+- **`far_behind` is the exact count.** It starts at 0. A datagram that isn't refused adds one if it's far behind, up to 2^63 − 1, and otherwise sets it to 0. Nothing else changes it.
 - **No datagram can make the receiver panic or run forever.** Between calls it holds at most `window + k - 1` shards, in at most as many blocks, and none is longer than `limit - 20` bytes.
 
 For the intact datagrams of one sender, and a receiver with the settings that it started with, under any loss, repeats, order and changes of limit:

@@ -28,6 +28,7 @@ pub type Receiver {
   claim every method {
     @window == old @window and @backlog.settings == old @backlog.settings
   }
+  claim every method except [receive] { @far_behind == old @far_behind }
   claim 0 <= @next <= @shown <= (1 << 62) + 255 and @shown - @window <= @next
   claim @next - @backlog.settings.code.sources < @backlog.oldest <= @next
   claim @backlog.ends_by(@shown)
@@ -52,6 +53,7 @@ pub fn Receiver.new(code: Code, stream: u32, limit: Int, window: Int) -> Receive
       and result.window == window
       and result.next == 0
       and result.shown == 0
+      and result.far_behind == 0
   }
 
   claim every sent: Sent {
@@ -89,6 +91,18 @@ pub fn Receiver.receive(edit self, datagram: [u8]) -> List<Event> fails Refused 
           old @shown
         } else {
           max(old @shown, header.end())
+        }
+    }
+  }
+
+  // It counts each datagram that's far behind, whether or not it has any use for it.
+  claim every header: Header {
+    if succeeds and is_datagram(datagram, @backlog.settings, header) {
+      @far_behind
+        == if (old self).is_far_behind(header) {
+          min(old @far_behind + 1, (1 << 63) - 1)
+        } else {
+          0
         }
     }
   }
@@ -232,6 +246,13 @@ pub spec fn Event.end(self) -> Int {
     :packet(packet) => packet.number + 1
     :lost(run) => run.last + 1
   }
+}
+
+// Whether the packet that a datagram shows is a window or more below the highest that's known.
+spec fn Receiver.is_far_behind(self, header: Header) -> Bool {
+  packet = header.first + if header.count > 0 { header.count - 1 } else { header.index }
+  highest = @shown - 1
+  highest - packet >= @window
 }
 
 // Whether the events tell of each packet in `start..end` once, in order, and of no others.
