@@ -30,6 +30,13 @@ pub type Backlog {
     every other in @blocks.entries() { other.key <= one.key or end_of(one) <= other.key }
   }
 
+  // Dropping a block never makes room for another inside it.
+  claim every method {
+    every first: Int {
+      if (old self).rules_out(first) { @rules_out(first) }
+    }
+  }
+
 pub fn Backlog.new(settings: Settings) -> Backlog { Backlog { settings, blocks: SortedMap.new() } }
 
 pub fn Backlog.count_blocks(self) -> Int { @blocks.size }
@@ -103,6 +110,8 @@ pub fn Backlog.add(edit self, edit decoder: Decoder, header: Header, shard: [u8]
   claim every end: Int {
     if (old self).ends_by(end) { @ends_by(max(end, header.end())) }
   }
+
+  claim every first in header.first + 1..header.end() { @rules_out(first) }
 
   claim every sent: Sent {
     if (old self).follows(sent) and sent.allows(header, shard) { @follows(sent.after(header)) }
@@ -192,6 +201,12 @@ pub spec fn Backlog.holds(self, number: Int, bytes: [u8]) -> Bool {
   any entry in @blocks.entries() {
     entry.key <= number < end_of(entry) and entry.value.packet(number - entry.key) == some(bytes)
   }
+}
+
+// Whether a block that began at this number would be too late, or would begin inside one that's
+// held.
+pub spec fn Backlog.rules_out(self, first: Int) -> Bool {
+  first < @oldest or any entry in @blocks.entries() { entry.key < first < end_of(entry) }
 }
 
 // Whether it has what has arrived of this block, unless it's finished with it, and has nothing else

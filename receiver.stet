@@ -34,6 +34,12 @@ pub type Receiver {
   claim @backlog.ends_by(@shown)
   // No packet is kept waiting once all the earlier ones have been heard of.
   claim not @backlog.has(@next)
+  // Where a block can't begin, it never can, however the one that's there is finished with.
+  claim every method {
+    every first: Int {
+      if old @backlog.rules_out(first) { @backlog.rules_out(first) }
+    }
+  }
 
 // What the player hears: a packet, or a run of packets that will never be handed over.
 pub type Event = packet(Packet) | lost(Run)
@@ -92,6 +98,18 @@ pub fn Receiver.receive(edit self, datagram: [u8]) -> List<Event> fails Refused 
         } else {
           max(old @shown, header.end())
         }
+    }
+  }
+
+  // A datagram that's taken rules out any block that would begin inside what it shows of its own.
+  // One whose block is ruled out gives no events, and changes nothing that later ones depend on.
+  claim every header: Header {
+    if succeeds and is_datagram(datagram, @backlog.settings, header) {
+      if old @backlog.rules_out(header.first) {
+        result.is_empty() and identical(self, Receiver { ..old self, far_behind: @far_behind })
+      } else {
+        every first in header.first + 1..header.end() { @backlog.rules_out(first) }
+      }
     }
   }
 
@@ -174,6 +192,10 @@ fn hand_over(edit backlog: Backlog, edit next: Int, awaited: Int) -> List<Event>
     if (old backlog).ends_by(end) {
       backlog.ends_by(end) and next <= max(end, max(old next, awaited))
     }
+  }
+
+  claim every first: Int {
+    if (old backlog).rules_out(first) { backlog.rules_out(first) }
   }
 
   claim loses_only_before(result, awaited)

@@ -3,6 +3,7 @@
 
 import random
 import zigzag { Code, Event, Packet, Receiver, Run, Sender }
+import ./link { moved_to }
 
 // `own` is the number of the packet that a datagram carries, and is none for a parity.
 data Datagram { bytes: List<u8>, block: Size, own: Int? }
@@ -112,15 +113,19 @@ fn any_steps(edit rng: random.Rng, datagrams: Size, delay: Size) -> List<Int?> {
   timed.sorted_by(((time, _)) => time).map(((_, step)) => step)
 }
 
-fn compare_any_stream(edit rng: random.Rng, code: Code, blocks: Size, varies: Bool = false) {
-  limit = 20 + code.max_overhang() + rng.between(1, 80)
-  window = code.sources + rng.below(3 * code.sources)
-  counts = List.filled_by(blocks, _ => if rng.below(2) == 0 {
+// About half of the blocks are flushed early.
+fn any_counts(edit rng: random.Rng, code: Code, blocks: Size) -> List<Int> {
+  List.filled_by(blocks, _ => if rng.below(2) == 0 {
     code.sources
   } else {
     rng.between(1, code.sources)
   })
+}
 
+fn compare_any_stream(edit rng: random.Rng, code: Code, blocks: Size, varies: Bool = false) {
+  limit = 20 + code.max_overhang() + rng.between(1, 80)
+  window = code.sources + rng.below(3 * code.sources)
+  counts = any_counts(edit rng, code, blocks)
   stream = send_blocks(edit rng, code, limit, counts, varies)
   compare(code, limit, window, stream, any_steps(edit rng, stream.sent.size, rng.below(4 * window)))
 }
@@ -150,5 +155,55 @@ test "every four steps of a small stream match the plain version" {
   for n in 0..choices.pow(4) {
     digits = List.filled_by(4, place => n / choices.pow(place) % choices)
     compare(code, 50, 3, stream, digits.map(digit => if digit == 0 { none } else { digit - 1 }))
+  }
+}
+
+// Whether a block is known to have no packets left to hand over. Its end is known from its code,
+// from one of its parities, or from a later block.
+fn Plain.has_finished(self, stream: Stream, code: Code, block: Size) -> Bool {
+  span = stream.blocks[block]
+  @next >= span.first + code.sources or @arrived.any(which => {
+    datagram = stream.sent[which]
+    if datagram.block == block {
+      datagram.own is none and @next >= span.first + span.count
+    } else {
+      datagram.block > block and @next >= stream.blocks[datagram.block].first
+    }
+  })
+}
+
+// After each step, the receiver gets a forgery for every number that a finished block was known to
+// have. The plain version gets none.
+test "datagrams that begin inside finished blocks never change what's heard" (seed: Int) {
+  var rng = random.new(seed)
+  code = Code.new(rng.between(1, 7), rng.between(0, 5))
+  limit = 40 + code.max_overhang()
+  window = code.sources + rng.below(3 * code.sources)
+  counts = any_counts(edit rng, code, blocks: 8)
+  stream = send_blocks(edit rng, code, limit, counts)
+
+  var receiver = Receiver.new(code, stream: 7, limit, window), plain = Plain { window }
+  var known_ends = stream.blocks.map(span => span.first)
+  for step in any_steps(edit rng, stream.sent.size, rng.below(4 * window)) + [none] {
+    if step is some(which) {
+      Datagram { bytes, block, own } = copy stream.sent[which]
+      if not plain.has_finished(stream, code, block) {
+        last = own else (stream.blocks[block].first + counts[block] - 1)
+        known_ends[block] = max(known_ends[block], last + 1)
+      }
+
+      expect receiver.receive(bytes) == plain.receive(stream, which)
+    } else {
+      expect receiver.stop_waiting() == plain.hand_over(stream, plain.highest)
+    }
+
+    for block, span in stream.blocks {
+      if not plain.has_finished(stream, code, block) { continue }
+      for first in span.first..known_ends[block] {
+        forged = moved_to(first, stream.sent[rng.below(stream.sent.size)].bytes)
+        events = receiver.receive(forged) catch :conflicting { continue }
+        expect events.is_empty()
+      }
+    }
   }
 }
