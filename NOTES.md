@@ -16,6 +16,7 @@ None.
 10. However often I change the limit, my player carries on with the same receiver, which never refuses an intact datagram of mine, and repairs as much as it would have.
 11. A change that's refused leaves my sender exactly as it was.
 12. If every datagram that I give my receiver is far behind, it says so, with the exact count.
+13. A datagram whose block begins inside one that's finished with never changes what my player hears.
 
 ## Other rules
 - The owner has settled these: a word is 8 bytes, the overhang bound is README.md's, there's no checksum or re-encoding, a repair uses the lowest parities alone, no code is taken from the network, a parity of the wrong size is damage and not a contradiction, a damaged block isn't tried again, and a lower limit is refused while the open block has a packet that's too long for it.
@@ -39,5 +40,5 @@ None.
 - A packet that was reported lost is never handed over, but its datagram still helps to repair the rest of its block.
 - A datagram contradicts what's held if it has other bytes for a shard that's held or rebuilt, or if it disagrees about where a block begins or ends. The first to arrive stays. A refusal changes nothing.
 - A packet that's longer than the starting limit allows, or a parity that's too long or too short for any such packets, has a header that no sender would write, even if it's within the limit.
-- A datagram for a block that begins before the end of one that's finished with is ignored, unless it contradicts one that's held.
+- A datagram for a block that begins before the end of one that's finished with is ignored, unless it contradicts one that's held. That end is as far as the block was known to reach when it was finished with, however that came about. A datagram that comes later doesn't move it, or an ignored one could break rule 13.
 - A block's packets are held until the receiver knows that the block has none left to hand over. Its parities are held until it's complete or proves damaged. After that they're too late to help, so one is ignored even if it differs from the first.

@@ -269,6 +269,7 @@ For a stream's settings, and its sender:
 For a receiver, whatever bytes arrive:
 - **The player hears of each packet at most once, in order and with none skipped.** A refusal changes nothing.
 - `receive` gives up on a missing packet exactly when it learns of one that's a window or more ahead. `stop_waiting` hands over or gives up on every packet up to the highest that it knows of, and no others.
+- **A datagram whose block begins inside one that's finished with never changes what the player hears,** then or later. That holds as far as the datagrams that were taken showed the finished block to reach. Such a datagram is refused, or changes only `far_behind`.
 - **`far_behind` is the exact count.** It starts at 0. A datagram that isn't refused adds one if it's far behind, up to 2^63 − 1, and otherwise sets it to 0. Nothing else changes it.
 - **No datagram can make the receiver panic or run forever.** Between calls it holds at most `window + k - 1` shards, in at most as many blocks, and none is longer than `limit - 20` bytes.
 

@@ -165,10 +165,13 @@ pub fn Backlog.forget_before(edit self, next: Int) {
     }
   }
 
+  // `oldest` moves past all that's known of each block that's dropped, so that no other can begin
+  // inside it.
   var oldest = max(@oldest, next - @settings.code.sources + 1)
   if @latest_block(next) is some(entry) {
     end = entry.key + entry.value.extent()
-    oldest = max(oldest, if entry.value.is_closed() and end <= next { end } else { entry.key })
+    is_finished = entry.key < oldest or (entry.value.is_closed() and end <= next)
+    oldest = max(oldest, if is_finished { end } else { entry.key })
   }
 
   while @blocks.first() is some(entry) and entry.key < oldest { _ = @blocks.pop_first() }
