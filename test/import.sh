@@ -45,8 +45,13 @@ END
   { tmp/main; tmp/main; } | grep '^stream number' > numbers
   if [ -n "$(sort numbers | uniq -d)" ]; then
     echo "example $1 reuses a stream number:" $(cat numbers)
-    exit 1
+    status=1
   fi
 }
 
-check_restart 1
+# Any example that makes a sender will be copied, including one that's added later.
+status=0
+for position in $(seq "$(grep -c '^```stet' "$package/README.md")"); do
+  if example "$position" | grep -q Sender; then check_restart "$position"; fi
+done
+exit $status
