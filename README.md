@@ -21,12 +21,15 @@ fn play(events: [Event]) {
 
 fn main() {
   code = Code.new(sources: 3, parities: 2)
-  var sender = Sender.new(code, stream: 7, limit: 1472), datagrams = List<List<u8>>()
+
+  // Pick a fresh number every time that the sender starts, and tell the player what it is.
+  stream = u32(Random.below(1 << 32))
+  var sender = Sender.new(code, stream, limit: 1472), datagrams = List<List<u8>>()
   for ball in ["Four!", "Dot ball.", "Six!", "Wide.", "Out!"] { datagrams += sender.send(ball) }
   datagrams += sender.flush()
 
   // Two of the first block's five datagrams get lost, and three of the second's four.
-  var receiver = Receiver.new(code, stream: 7, limit: 1472, window: 256)
+  var receiver = Receiver.new(code, stream, limit: 1472, window: 256)
   for i in [2, 0, 6, 4] {
     events = receiver.receive(datagrams[i]) catch reason {
       Log.line("refused: {reason}")
@@ -42,9 +45,11 @@ fn main() {
 
 That prints packets 0, 1 and 2, then `lost 3 to 3`, and then packet 4.
 
+**Never start a sender with a fixed stream number.** A new sender counts its packets from 0 again, so only that number tells its datagrams from the last run's. If it's the same, a receiver can mix the two runs in a repair, and hand over a packet that neither sent. **The player has to be told the number,** by whatever tells it the code and the limit, and has to make a new receiver whenever it changes.
+
 | Call | What it does |
 |-|-|
-| `Sender.new(code, stream, limit)` | Takes a code of up to 255 shards, a 32-bit stream number, and the most bytes in a datagram, up to 65,507. That limit needs room for the header, the code's overhang and a one-byte packet. |
+| `Sender.new(code, stream, limit)` | Takes a code of up to 255 shards, a fresh 32-bit stream number, and the most bytes in a datagram, up to 65,507. That limit needs room for the header, the code's overhang and a one-byte packet. |
 | `sender.limit`, `sender.set_limit(limit)` | Says what the limit is now, and changes it, as shown below. |
 | `sender.max_packet_size()` | The present limit, less the 20-byte header and the code's overhang. |
 | `sender.send(packet)` | Returns the packet's datagram, and after a block's kth packet its m parities too. A longer packet fails with `PacketTooLong`, and takes no number. |
@@ -54,7 +59,7 @@ That prints packets 0, 1 and 2, then `lost 3 to 3`, and then packet 4.
 | `receiver.stop_waiting()` | Gives up on every missing packet up to the highest that's known to have been sent. Call it at a deadline or at the end. The stream can go on. |
 | `receiver.far_behind` | How many datagrams in a row have been far behind. If it keeps rising, make a new receiver, as shown below. |
 
-`receive` refuses a datagram as `:over_limit`, `:cut`, `:padded`, `:other_stream(n)`, `:other_code`, `:bad_header` or `:conflicting`. That changes nothing, so catch the failure and carry on. A new sender counts from 0 again, so give it a new stream number, and a new receiver.
+`receive` refuses a datagram as `:over_limit`, `:cut`, `:padded`, `:other_stream(n)`, `:other_code`, `:bad_header` or `:conflicting`. That changes nothing, so catch the failure and carry on.
 
 With the 1,472 bytes that UDP usually has room for:
 
@@ -74,7 +79,9 @@ When the path changes, call `sender.set_limit`. The limit can go down, and up ag
 import fec/zigzag { Code, Sender }
 
 fn main() {
-  var sender = Sender.new(Code.new(sources: 8, parities: 4), stream: 7, limit: 1472)
+  code = Code.new(sources: 8, parities: 4)
+  stream = u32(Random.below(1 << 32))
+  var sender = Sender.new(code, stream, limit: 1472)
   var datagrams = sender.send(List.filled(1332, 0))
 
   // That packet's parities would be over the new limit, so its block has to be closed first.
@@ -301,4 +308,4 @@ The lemmas are in proofs/. puzzle.stet defines what unzipping makes of any block
 - The words of each failure, and the numbers in `InvalidCode`, `WrongPacketCount`, `InvalidSettings`, `LimitRefused` and `PacketTooLong`.
 - That format.stet means what "The format" says. The encoder is compared with parities that were worked by hand, and with a plain version.
 
-The tests also check the proved rules on real runs. They try every set of shards of every code up to 6 + 6. They compare the encoder and the decoder with plain versions, on generated blocks up to 80 + 14, and on junk and wrong sizes up to 80 + 80. test/large.stet adds 16 MiB packets, a million packets, 256 losses at once, and one huge packet among tiny ones. Streams are compared with a plain receiver, under generated loss, repeats, delays, flushes and changes of limit, and are given forged datagrams. A sender whose limit changes is compared, byte for byte, with one whose limit doesn't. test/stream.stet adds the largest codes, limit and window. test/import.sh runs the examples above from another project.
+The tests also check the proved rules on real runs. They try every set of shards of every code up to 6 + 6. They compare the encoder and the decoder with plain versions, on generated blocks up to 80 + 14, and on junk and wrong sizes up to 80 + 80. test/large.stet adds 16 MiB packets, a million packets, 256 losses at once, and one huge packet among tiny ones. Streams are compared with a plain receiver, under generated loss, repeats, delays, flushes and changes of limit, and are given forged datagrams. A sender whose limit changes is compared, byte for byte, with one whose limit doesn't. test/stream.stet adds the largest codes, limit and window. test/import.sh runs the examples above from another project, and checks that each one's sender has another stream number when it's run again.

@@ -43,6 +43,8 @@ pub LimitRefused is Shown {
 }
 
 // The receiver needs the same code, stream number and limit, which is the most bytes in a datagram.
+// Pick a fresh stream number each time, or a receiver may mix this sender's shards with the last
+// one's, and rebuild a packet that neither sent.
 pub fn Sender.new(code: Code, stream: u32, limit: Int) -> Sender fails InvalidSettings {
   claim never panics
   claim succeeds == are_allowed(code, limit)

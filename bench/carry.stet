@@ -23,8 +23,9 @@ fn Link.delivers(edit self) -> Bool {
 }
 
 fn time_code(code: Code, packets: Int) {
-  var sender = Sender.new(code, stream: 1, limit)
-  var receiver = Receiver.new(code, stream: 1, limit, window)
+  stream = u32(Random.below(1 << 32))
+  var sender = Sender.new(code, stream, limit)
+  var receiver = Receiver.new(code, stream, limit, window)
   var rng = random.new(1), link = Link { rng: random.new(2) }
   batch = List.filled_by(batch_size, _ => rng.bytes(sender.max_packet_size()))
 

@@ -1,4 +1,4 @@
-import zigzag { Code, Receiver, Sender }
+import zigzag { Code, Packet, Receiver, Sender }
 import ./link { Sent, new_receiver, new_sender, send, with_last_byte_changed }
 import ./samples { packets_of }
 
@@ -83,4 +83,22 @@ test "a damaged block's missing packets stay missing, unless they arrive" {
   } else {
     expect sent.describe(receiver.stop_waiting()) == "lost 0-0, 1, 2, 3"
   }
+}
+
+test "only a fresh stream number keeps a restarted sender's shards out of a repair" {
+  var first_run = new_sender(), same = new_sender(), receiver = new_receiver()
+  stale = first_run.send("Four!")[0]
+  balls = ["Wide.", "Out!!", "Bye.."]
+  reused = balls.flat_map(ball => same.send(ball))
+  _ = receiver.receive(stale)
+  _ = receiver.receive(reused[1])
+  expect receiver.receive(reused[3])
+    == [:packet(Packet { number: 2, bytes: copy "S\u{7f}t9!".bytes })]
+
+  var fresh = Sender.new(Code.new(3, 2), stream: 8, limit: 100)
+  datagrams = balls.flat_map(ball => fresh.send(ball))
+  receiver = Receiver.new(Code.new(3, 2), stream: 8, limit: 100, window: 6)
+  expect receiver.receive(stale) fails :other_stream(7)
+  sent = Sent { packets: balls.map(ball => copy ball.bytes), datagrams, parities: [] }
+  expect sent.feed(edit receiver, [1, 3, 4].map(i => datagrams[i])) == ["", "", "0, 1, 2"]
 }
