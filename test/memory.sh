@@ -25,4 +25,26 @@ check 10 1 1400 65536 stall
 check 1 1 1389 65536 stall
 check 8 4 4096 16384 ramp 32768 4 989 3956
 check 8 4 3000 16384 ramp 16384 100 28 2860
+
+# Limits across the whole range, and those whose packets the allocator rounds up the most. The
+# windows are large enough that the figure's fixed part can't hide much.
+for limit in 45 70 110 170 260 365 557 725 861 1069 1405 1472 2093 3000 5000 9000 20000 65507; do
+  window=$((30000000 / limit < 65536 ? 30000000 / limit : 65536))
+  for code in "1 0" "2 1" "3 2"; do
+    check $code $limit $window stall
+    check $code $limit $window scatter
+    check $code $limit $window draw $limit 4
+  done
+done
+
+# Slots for many parities.
+check 2 57 253 65536 collect
+check 2 253 1037 16384 collect
+
+# Small windows, where repairs and remembered schedules count for most.
+check 10 4 1472 256 draw 1 100
+check 64 64 16300 64 draw 2 600
+check 128 127 65507 128 draw 3 300
+check 200 55 65507 200 draw 4 20
+check 254 1 65507 508 stall
 exit $status
