@@ -17,6 +17,7 @@ None.
 11. A change that's refused leaves my sender exactly as it was.
 12. If every datagram that I give my receiver is far behind, it says so, with the exact count.
 13. A datagram whose block begins inside one that's finished with never changes what my player hears.
+14. My receiver stays within the memory that README.md says to allow.
 
 ## Other rules
 - The owner has settled these: a word is 8 bytes, the overhang bound is README.md's, there's no checksum or re-encoding, a repair uses the lowest parities alone, no code is taken from the network, a parity of the wrong size is damage and not a contradiction, a damaged block isn't tried again, and a lower limit is refused while the open block has a packet that's too long for it.

@@ -169,9 +169,17 @@ A datagram is these 20 bytes, and then one shard. The numbers are big-endian.
 A block that's flushed at c packets has the parities of the code c + m.
 
 ### The receiver's memory
-Between calls, a receiver holds **at most `window + k - 1` shards**, each of at most `limit - 20` bytes, whatever it's sent. With its bookkeeping, allow `(window + k) * (1.25 * limit + 12 * m + 250)` bytes, and up to 3 MB for remembered schedules. The first part is 570 KB for 10 + 4 with a limit of 1,472 and a window of 256, and 5.6 GB at the very largest settings.
+Between calls, a receiver holds **at most `window + k - 1` shards**, each of at most `limit - 20` bytes, whatever it's sent.
 
-During a call, a repair needs room for about three more blocks. The packets that a call returns are copies, so handing over a whole window at once briefly doubles the memory.
+**Allow `(window + k) * (4 * limit + 12 * m + 250)` bytes, and 3 MB more** for remembered schedules. That's 4.6 MB in all for 10 + 4 with a limit of 1,472 and a window of 256, and 17.4 GB at the very largest settings. It's for the peak, during calls as well as between them, and however the packets' sizes change.
+
+The figure rests on the proved count of shards, and on measuring what each one costs:
+- The allocator rounds a shard up, by as much as half. One of 1,361 bytes takes 2,048.
+- When sizes change, shards that are freed leave gaps that longer ones can't use.
+- The packets that a call returns are copies, and one call can return a whole window. The figure has room for one call's events. Any that your player keeps longer are extra.
+- A repair needs room for about three more blocks, and `12 * m + 250` is bookkeeping.
+
+Together those came to about three limits for each packet, in the worst runs that a search could find. The fourth is a margin. test/memory.sh checks the figure against the peak resident memory of a whole process, in over 170 runs. **That's with Stet's own allocator, on x86-64 Linux.** With another, such as the malloc of a host in another language, measure it again.
 
 ### What a forged datagram can do
 **Nothing here is authenticated, and there's no checksum.** The stream number only keeps streams apart. If strangers can send to your player, authenticate each datagram before you call `receive`. One forged or corrupted datagram with a possible header can:
@@ -291,7 +299,7 @@ A receiver may also accept a datagram that's forged, damaged, or from a restarte
 - Running out of memory isn't covered, and nor is how long a call takes. Nothing limits a shard's size, so your transport has to.
 - Three panics remain, each proved to need a vast number. `repair` and `decode` can panic if k times a shard's size is over 2^46 bytes. They and `receive` can once a decoder has worked out 2^56 schedules. `send` and `flush` can after nearly 2^62 packets.
 - The stream's claims are about single calls, and each call keeps true what the next one needs. sent.stet defines what they assume of a datagram, and proved.stet shows that a sender's meet that.
-- The receiver's bound is proved in shards. The formula in bytes was only measured, and some settings exceed it by nearly a tenth (REVIEWS.md).
+- The receiver's bound is proved in shards. The figure in bytes is only tested.
 - The 64 KiB is the size of the workspace's two lists. It leaves out their spare capacity, the allocator's rounding, and the remembered schedules. A schedule for a large loss takes about 60 bytes for each lost packet.
 - Damage that leaves the sizes and lengths possible gives wrong packets.
 - What a block holds is stated in terms of `block.shard`, so its two lines are part of the claims. The standard library's claims, such as those of its LRU cache and sorted map, are assumed.
@@ -305,6 +313,7 @@ The lemmas are in proofs/. puzzle.stet defines what unzipping makes of any block
 - That neighbouring losses make one run, whose cost doesn't grow with its length, and that a stream's schedules are reused.
 - That `receive` refuses a datagram that's cut, padded, or from another stream or code. That's only proved of the function that it calls to read the header.
 - Which reason a refused datagram or change of limit gets, which datagrams contradict each other, that repeats and late datagrams are ignored, and that a damaged block isn't tried again.
+- That a receiver stays within the bytes that "The receiver's memory" says to allow.
 - The words of each failure, and the numbers in `InvalidCode`, `WrongPacketCount`, `InvalidSettings`, `LimitRefused` and `PacketTooLong`.
 - That format.stet means what "The format" says. The encoder is compared with parities that were worked by hand, and with a plain version.
 

@@ -1,6 +1,7 @@
 // Fills a receiver in one of several ways, and prints the process's peak memory in bytes. The
 // arguments are k, m, the limit, the window, and then a way that `main` lists. test/memory.sh
-// compares the answers with README.md's figure.
+// compares the answers with README.md's figure. `stall` and `ramp` use a real sender, so their
+// peaks include its parities, which the figure doesn't allow for.
 
 import random
 import unix { Process }
