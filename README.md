@@ -51,6 +51,7 @@ That prints packets 0, 1 and 2, then `lost 3 to 3`, and then packet 4.
 |-|-|
 | `Sender.new(code, stream, limit)` | Takes a code of up to 255 shards, a fresh 32-bit stream number, and the most bytes in a datagram, up to 65,507. That limit needs room for the header, the code's overhang and a one-byte packet. |
 | `sender.limit`, `sender.set_limit(limit)` | Says what the limit is now, and changes it, as shown below. |
+| `sender.starting_limit()` | The limit that it started with, which is the one that a receiver needs. |
 | `sender.max_packet_size()` | The present limit, less the 20-byte header and the code's overhang. |
 | `sender.send(packet)` | Returns the packet's datagram, and after a block's kth packet its m parities too. A longer packet fails with `PacketTooLong`, and takes no number. |
 | `sender.flush()` | Closes a block early, and returns its m parities. Call it when the stream pauses or ends, or its last packets have no protection. |
@@ -75,6 +76,8 @@ The times are from bench/carry.stet, which sends ten million of the longest pack
 ### Changing the limit
 When the path changes, call `sender.set_limit`. The limit can go down, and up again as far as the starting one, so start with the largest that you may want. The receiver isn't told, and keeps the starting limit.
 
+**Give a viewer who joins `sender.starting_limit()`, and not `sender.limit`.** A receiver that's made with a lowered limit works at first, and then refuses the longer datagrams once the limit goes back up.
+
 ```stet
 import fec/zigzag { Code, Sender }
 
@@ -92,10 +95,11 @@ fn main() {
 
   Console.print("{datagrams.size} datagrams so far")
   Console.print("limit {sender.limit}, longest packet {sender.max_packet_size()}")
+  Console.print("a viewer who joins needs {sender.starting_limit()}")
 }
 ```
 
-That prints `5 datagrams so far`, and `limit 1232, longest packet 1092`.
+That prints `5 datagrams so far`, `limit 1232, longest packet 1092`, and `a viewer who joins needs 1472`.
 
 A change takes effect at once. It gives no datagrams and doesn't close the block, and packet numbers go on without a gap. Changing to the present limit does nothing. A refusal changes nothing, and is the first of these `LimitRefused` that applies:
 
@@ -278,6 +282,7 @@ For a stream's settings, and its sender:
 - `Sender.new` and `Receiver.new` accept exactly the settings that "A stream" allows.
 - `send` refuses exactly the packets that are longer than `max_packet_size()`, and then changes nothing.
 - `set_limit` refuses a limit exactly when one of the three reasons in "Changing the limit" applies. **A refused change leaves the sender exactly as it was,** and an accepted one changes only the limit. No other call changes the limit.
+- `starting_limit()` is always the limit that the sender was made with, and the present limit is never above it.
 - **No datagram is over the limit that the sender has when it returns it.**
 - `send` and `flush` return exactly the datagrams that "A stream" describes, with the parities of "The format". Packets are numbered without gaps.
 

@@ -19,6 +19,7 @@ pub type Sender {
   claim every packet in @packets { packet.size <= @settings.max_packet }
   claim @settings.code.parities == 0 or leave_room(@packets, @settings.code, @limit)
   claim every method { @settings == old @settings }
+  claim every method { @starting_limit() == (old self).starting_limit() }
   claim every method except [set_limit] { @limit == old @limit }
 
 pub data PacketTooLong { size: Size, max: Size }
@@ -51,11 +52,19 @@ pub fn Sender.new(code: Code, stream: u32, limit: Int) -> Sender fails InvalidSe
   claim if succeeds {
     result.settings == Settings.new(code, stream, limit)
       and result.limit == limit
+      and result.starting_limit() == limit
       and result.first == 0
       and result.packets.is_empty()
   }
 
   Sender { settings: Settings.new(code, stream, limit), limit }
+}
+
+// The limit that it was made with, and can go back up to. Give this one to a viewer who joins.
+pub fn Sender.starting_limit(self) -> Size {
+  claim @limit <= result
+
+  @settings.limit
 }
 
 // Changes the limit at once, to any up to the starting one, which the receiver keeps. If it's

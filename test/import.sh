@@ -26,7 +26,7 @@ run_example() {
 }
 
 run_example 1 '0: Four!\n1: Dot ball.\n2: Six!\nlost 3 to 3\n4: Out!'
-run_example 2 '5 datagrams so far\nlimit 1232, longest packet 1092'
+run_example 2 '5 datagrams so far\nlimit 1232, longest packet 1092\na viewer who joins needs 1472'
 run_example 3 'starting again\nball 6\nball 7\nball 8'
 run_example 4 'Four!\nDot ball.\nOut!'
 

@@ -1,7 +1,7 @@
 // Changes a running sender's limit.
 
 import random
-import zigzag { Code, LimitRefused, PacketTooLong, Sender }
+import zigzag { Code, Event, LimitRefused, Packet, PacketTooLong, Receiver, Sender }
 import ./link { Sent, new_receiver, new_sender }
 import ./samples { packets_of, sizes }
 
@@ -23,6 +23,21 @@ test "the limit goes down and up again, and the longest packet follows it" {
   expect sender.limit == 1232 and sender.max_packet_size() == 1092
   sender.set_limit(1472)
   expect sender.limit == 1472 and sender.max_packet_size() == 1332
+}
+
+test "a viewer who is given the starting limit while it's lowered misses nothing when it rises" {
+  code = Code.new(10, 4)
+  var sender = Sender.new(code, stream: 7, limit: 1472)
+  sender.set_limit(1232)
+  expect sender.limit == 1232 and sender.starting_limit() == 1472
+
+  var receiver = Receiver.new(code, stream: 7, sender.starting_limit(), window: 256)
+  sender.set_limit(1472)
+  packets = packets_of(List.filled(100, 1300))
+  datagrams = send_all(edit sender, packets)
+  expect datagrams.size == 140
+  expect datagrams.flat_map(datagram => receiver.receive(datagram))
+    == List.filled_by(100, number => Event.packet(Packet { number, bytes: packets[number] }))
 }
 
 test "a limit above the starting one, or with no room for a packet, is refused" {
@@ -174,6 +189,7 @@ test "changes only decide which packets are taken, and aren't refused without ne
     }
 
     expect sender.limit == limit and sender.max_packet_size() == limit - overhead
+    expect sender.starting_limit() == start
     expect datagrams.all(datagram => datagram.size <= limit)
   }
 }
