@@ -289,7 +289,7 @@ For a stream's settings, and its sender:
 For a receiver, whatever bytes arrive:
 - **The player hears of each packet at most once, in order and with none skipped.** A refusal changes nothing.
 - `receive` gives up on a missing packet exactly when it learns of one that's a window or more ahead. `stop_waiting` hands over or gives up on every packet up to the highest that it knows of, and no others.
-- **A datagram whose block begins inside one that's finished with never changes what the player hears,** then or later. That holds as far as the datagrams that were taken showed the finished block to reach. Such a datagram is refused, or changes only `far_behind`.
+- **A datagram whose block begins inside one that's finished with is refused, or returns nothing and changes only `far_behind`.** That holds for good, and as far as the datagrams that were taken showed the finished block to reach.
 - **`far_behind` is the exact count.** It starts at 0. A datagram that isn't refused adds one if it's far behind, up to 2^63 − 1, and otherwise sets it to 0. Nothing else changes it.
 - **No datagram can make the receiver panic or run forever.** Between calls it holds at most `window + k - 1` shards, in at most as many blocks, and none is longer than `limit - 20` bytes.
 
@@ -317,9 +317,9 @@ The lemmas are in proofs/. puzzle.stet defines what unzipping makes of any block
 - That the same loss is recognized in a block of any size, that a decoder only forgets a schedule when it's full, and that it forgets the one that it has gone longest without seeing.
 - That neighbouring losses make one run, whose cost doesn't grow with its length, and that a stream's schedules are reused.
 - That `receive` refuses a datagram that's cut, padded, or from another stream or code. That's only proved of the function that it calls to read the header.
-- Which reason a refused datagram or change of limit gets, which datagrams contradict each other, that repeats and late datagrams are ignored, and that a damaged block isn't tried again.
+- Which reason a refused datagram or change of limit gets, which datagrams contradict each other, that repeats are ignored, that a block is finished with as soon as it's known to have no packets left, and that a damaged block isn't tried again.
 - That a receiver stays within the bytes that "The receiver's memory" says to allow.
 - The words of each failure, and the numbers in `InvalidCode`, `WrongPacketCount`, `InvalidSettings`, `LimitRefused` and `PacketTooLong`.
 - That format.stet means what "The format" says. The encoder is compared with parities that were worked by hand, and with a plain version.
 
-The tests also check the proved rules on real runs. They try every set of shards of every code up to 6 + 6. They compare the encoder and the decoder with plain versions, on generated blocks up to 80 + 14, and on junk and wrong sizes up to 80 + 80. test/large.stet adds 16 MiB packets, a million packets, 256 losses at once, and one huge packet among tiny ones. Streams are compared with a plain receiver, under generated loss, repeats, delays, flushes and changes of limit, and are given forged datagrams. A sender whose limit changes is compared, byte for byte, with one whose limit doesn't. test/stream.stet adds the largest codes, limit and window. test/import.sh runs the examples above from another project, and checks that each one's sender has another stream number when it's run again.
+The tests also check the proved rules on real runs. They try every set of shards of every code up to 6 + 6. They compare the encoder and the decoder with plain versions, on generated blocks up to 80 + 14, and on junk and wrong sizes up to 80 + 80. test/large.stet adds 16 MiB packets, a million packets, 256 losses at once, and one huge packet among tiny ones. Streams are compared with a plain receiver, under generated loss, repeats, delays, flushes and changes of limit, and are given forged datagrams, including ones that begin inside each finished block. A sender whose limit changes is compared, byte for byte, with one whose limit doesn't. test/stream.stet adds the largest codes, limit and window. test/import.sh runs the examples above from another project, and checks that each one's sender has another stream number when it's run again.
