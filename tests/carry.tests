@@ -3,12 +3,7 @@
 
 import random
 import zigzag { Code, Event, Packet, Receiver, Run, Sender }
-import ./link { moved_to }
-
-// `own` is the number of the packet that a datagram carries, and is none for a parity.
-data Datagram { bytes: List<u8>, block: Size, own: Int? }
-data Span { first: Int, count: Size }
-data Stream { packets: List<List<u8>> = [], blocks: List<Span> = [], sent: List<Datagram> = [] }
+import ./link { Datagram, Stream, moved_to }
 
 // Sends blocks that have these numbers of packets. If the limit `varies`, it tries a new one after
 // each packet.
@@ -19,25 +14,19 @@ fn send_blocks(
   counts: [Int],
   varies: Bool = false,
 ) -> Stream {
-  var sender = Sender.new(code, stream: 7, limit), stream = Stream {}
+  var stream = Stream { code, sender: Sender.new(code, stream: 7, limit) }
   for block, count in counts {
-    stream.blocks.push(Span { first: stream.packets.size, count })
-    var parities = List<List<u8>>()
     for _ in 0..count {
-      longest = sender.max_packet_size()
-      packet = rng.bytes([0, longest, rng.between(0, longest)][rng.below(3)])
-      datagrams = sender.send(packet)
-      stream.sent.push(Datagram { bytes: datagrams[0], block, own: stream.packets.size })
-      stream.packets.push(packet)
-      parities.extend(datagrams[1..])
+      longest = stream.sender.max_packet_size()
+      stream.send([rng.bytes([0, longest, rng.between(0, longest)][rng.below(3)])])
       if varies {
-        sender.set_limit(rng.between(21 + code.max_overhang(), limit)) catch :open_block_needs(_) {}
+        wanted = rng.between(21 + code.max_overhang(), limit)
+        stream.sender.set_limit(wanted) catch :open_block_needs(_) {}
       }
     }
 
-    parities += sender.flush()
-    expect parities.size == code.parities
-    for bytes in parities { stream.sent.push(Datagram { bytes, block, own: none }) }
+    stream.flush()
+    expect stream.sent.count(datagram => datagram.block == block) == count + code.parities
   }
 
   expect stream.sent.all(datagram => datagram.bytes.size <= limit)

@@ -24,23 +24,22 @@ fn counts(edit receiver: Receiver, datagrams: [List<u8>]) -> List<Int> {
 }
 
 test "after a flipped bit every real datagram is far behind, and a new receiver recovers" {
-  sent = send_balls()
-  var datagrams = sent.in_order(), receiver = new_receiver()
+  stream = send_balls()
+  var datagrams = stream.in_order(), receiver = new_receiver()
   datagrams[0][12] ^= 1
-  expect sent.describe(receiver.receive(datagrams[0])) == "lost 0-16777210"
+  expect stream.feed(edit receiver, datagrams[..1]) == ["lost 0-16777210"]
   expect receiver.far_behind == 0
   expect counts(edit receiver, datagrams[1..]) == List.filled_by(14, i => i + 1)
   _ = receiver.stop_waiting()
   expect receiver.far_behind == 14
 
   receiver = new_receiver()
-  events = datagrams[10..].flat_map(datagram => receiver.receive(datagram))
-  expect sent.describe(events + receiver.stop_waiting())
-    == "lost 0-0, lost 1-1, lost 2-2, lost 3-5, 6, 7, 8"
+  expect stream.feed(edit receiver, datagrams[10..]) == ["lost 0-0", "lost 1-1", "lost 2-2", "", ""]
+  expect stream.describe(receiver.stop_waiting()) == "lost 3-5, 6, 7, 8"
 }
 
 test "a refused datagram leaves the count alone, and one within the window clears it" {
-  [p0, p1, p2, p3, ..] = send_balls().datagrams else panic("nine were sent")
+  [p0, p1, p2, p3, ..] = send_balls().datagrams() else panic("nine were sent")
   var receiver = caught_up()
   expect counts(edit receiver, [p2, p1]) == [1, 2]
   expect receiver.receive(p0[..p0.size - 1]) fails :cut
@@ -62,12 +61,12 @@ test "a restarted sender is far behind, unless it has a new stream number" {
 }
 
 test "a datagram that helps a repair can be far behind, but one that conflicts isn't counted" {
-  sent = send_balls()
-  [p0, p1, ..] = sent.datagrams else panic("nine were sent")
+  stream = send_balls()
+  [p0, p1, ..] = stream.datagrams() else panic("nine were sent")
   var receiver = new_receiver()
-  _ = receiver.receive(sent.datagrams[7])
-  expect counts(edit receiver, [sent.parities[0], p0]) == [0, 1]
+  _ = receiver.receive(stream.datagrams()[7])
+  expect counts(edit receiver, [stream.parities()[0], p0]) == [0, 1]
   expect receiver.receive(with_last_byte_changed(p0)) fails :conflicting
   expect receiver.receive(moved_to(7, p0)) fails :conflicting
-  expect sent.describe(receiver.receive(p1)) == "2" and receiver.far_behind == 2
+  expect stream.feed(edit receiver, [p1]) == ["2"] and receiver.far_behind == 2
 }

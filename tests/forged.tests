@@ -42,7 +42,7 @@ fn follow(edit next: Int, events: [Event]) {
 // The twin is spared whatever the receiver refuses, and gets the rest twice.
 test "forgeries can't upset the order, and refusals and repeats change nothing" (seed: Int) {
   var rng = random.new(seed), receiver = new_receiver(), twin = new_receiver(), next = 0
-  sent = send(30, flushes: List.filled_by(4, _ => rng.below(30)))
+  stream = send(30, flushes: List.filled_by(4, _ => rng.below(30)))
   for step in 0..120 {
     if rng.below(25) == 0 {
       events = receiver.stop_waiting()
@@ -50,7 +50,7 @@ test "forgeries can't upset the order, and refusals and repeats change nothing" 
       follow(edit next, events)
     }
 
-    from = if rng.below(2) == 0 { sent.datagrams } else { sent.parities }
+    from = if rng.below(2) == 0 { stream.datagrams() } else { stream.parities() }
     datagram = forge(edit rng, from[(step + rng.below(30)) * from.size / 150])
     events = receiver.receive(datagram) catch _ { continue }
     expect twin.receive(datagram) == events
@@ -60,8 +60,10 @@ test "forgeries can't upset the order, and refusals and repeats change nothing" 
 }
 
 test "one forged number makes the receiver give up on the real stream" {
-  sent = send(3)
+  stream = send(3)
   var receiver = new_receiver()
-  expect receiver.receive(moved_to(1 << 40, sent.datagrams[0])).size == 1
-  for datagram in sent.datagrams + sent.parities { expect receiver.receive(datagram).is_empty() }
+  expect receiver.receive(moved_to(1 << 40, stream.datagrams()[0])).size == 1
+  for datagram in stream.datagrams() + stream.parities() {
+    expect receiver.receive(datagram).is_empty()
+  }
 }

@@ -2,18 +2,11 @@
 
 import random
 import zigzag { Code, Event, LimitRefused, Packet, PacketTooLong, Receiver, Sender }
-import ./link { Sent, new_receiver, new_sender }
+import ./link { new_receiver, new_sender, new_stream }
 import ./samples { packets_of, sizes }
 
 fn send_all(edit sender: Sender, packets: [List<u8>]) -> List<List<u8>> {
   packets.flat_map(packet => sender.send(packet))
-}
-
-// Says what a new receiver, which has the starting limit, makes of these datagrams.
-fn heard(packets: [List<u8>], datagrams: [List<u8>]) -> Text {
-  var receiver = new_receiver()
-  sent = Sent { packets, datagrams, parities: [] }
-  sent.describe(datagrams.flat_map(datagram => receiver.receive(datagram)))
 }
 
 test "the limit goes down and up again, and the longest packet follows it" {
@@ -59,25 +52,27 @@ test "a limit above the starting one, or with no room for a packet, is refused" 
 }
 
 test "a lower limit holds at once, and its blocks are repaired" {
-  var sender = new_sender()
-  sender.set_limit(80)
-  expect sender.send(List.filled(37, 1)) fails PacketTooLong { size: 37, max: 36 }
+  var stream = new_stream(), receiver = new_receiver()
+  stream.sender.set_limit(80)
+  expect stream.sender.send(List.filled(37, 1)) fails PacketTooLong { size: 37, max: 36 }
 
-  packets = packets_of([36, 36, 36])
-  datagrams = send_all(edit sender, packets)
-  expect sizes(datagrams) == [56, 56, 56, 64, 80]
-  expect heard(packets, datagrams[2..]) == "0, 1, 2"
+  stream.send(packets_of([36, 36, 36]))
+  expect sizes(stream.in_order()) == [56, 56, 56, 64, 80]
+  expect stream.feed(edit receiver, stream.in_order()[2..]) == ["", "", "0, 1, 2"]
 }
 
 test "datagrams from before a change may arrive after those that follow it" {
   packets = packets_of([56, 56, 56, 16, 16, 16])
-  var sender = new_sender(), datagrams = send_all(edit sender, packets[..3])
-  sender.set_limit(60)
-  datagrams += send_all(edit sender, packets[3..])
+  var stream = new_stream(), receiver = new_receiver()
+  stream.send(packets[..3])
+  stream.sender.set_limit(60)
+  stream.send(packets[3..])
+  datagrams = stream.in_order()
   expect sizes(datagrams) == [76, 76, 76, 84, 100, 36, 36, 36, 44, 60]
 
   // Packets 0 and 4 are lost.
-  expect heard(packets, [9, 8, 7, 5, 4, 3, 2, 1].map(i => datagrams[i])) == "0, 1, 2, 3, 4, 5"
+  expect stream.feed(edit receiver, [9, 8, 7, 5, 4, 3, 2, 1].map(i => datagrams[i]))
+    == ["", "", "", "", "", "", "0, 1, 2, 3, 4, 5", ""]
 }
 
 test "a change in mid-block doesn't show in the datagrams" {
@@ -91,13 +86,14 @@ test "a change in mid-block doesn't show in the datagrams" {
 
 test "a block can take longer packets as soon as the limit rises" {
   packets = packets_of([16, 56])
-  var sender = new_sender()
-  sender.set_limit(60)
-  var datagrams = sender.send(packets[0])
-  sender.set_limit(100)
-  datagrams += sender.send(packets[1]) + sender.flush()
-  expect sizes(datagrams) == [36, 76, 84, 92]
-  expect heard(packets, datagrams[2..]) == "0, 1"
+  var stream = new_stream(), receiver = new_receiver()
+  stream.sender.set_limit(60)
+  stream.send(packets[..1])
+  stream.sender.set_limit(100)
+  stream.send(packets[1..])
+  stream.flush()
+  expect sizes(stream.in_order()) == [36, 76, 84, 92]
+  expect stream.feed(edit receiver, stream.parities()) == ["", "0, 1"]
 }
 
 test "a limit that the open block's parities could break is refused until it's flushed" {

@@ -10,65 +10,63 @@ test "a window is from one block to 65,536 packets" {
 }
 
 test "a packet is handed over once all the earlier ones have been" {
-  sent = send(5)
+  stream = send(5)
   var receiver = new_receiver()
-  heard = [1, 0, 0, 4, 3, 4, 2, 1].map(n => sent.describe(receiver.receive(sent.datagrams[n])))
+  heard = stream.feed_packets(edit receiver, [1, 0, 0, 4, 3, 4, 2, 1])
   expect heard == ["", "0, 1", "", "", "", "", "2, 3, 4", ""]
 }
 
 test "a packet a window ahead gives up on the missing ones, in their places" {
-  sent = send(13)
+  stream = send(13)
   var receiver = new_receiver()
-  heard = [2, 5, 6, 12, 7].map(n => sent.describe(receiver.receive(sent.datagrams[n])))
+  heard = stream.feed_packets(edit receiver, [2, 5, 6, 12, 7])
   expect heard == ["", "", "lost 0-0", "lost 1-1, 2, lost 3-4, 5, 6", "7"]
-  expect sent.describe(receiver.stop_waiting()) == "lost 8-11, 12"
+  expect stream.describe(receiver.stop_waiting()) == "lost 8-11, 12"
 }
 
 test "a parity shows its block's last packet" {
-  sent = send(8, flushes: [7])
+  stream = send(8, flushes: [7])
   var receiver = new_receiver()
-  expect sent.describe(receiver.receive(sent.parities[4])) == "lost 0-1"
-  expect sent.describe(receiver.stop_waiting()) == "lost 2-7"
+  expect stream.feed(edit receiver, [stream.parities()[4]]) == ["lost 0-1"]
+  expect stream.describe(receiver.stop_waiting()) == "lost 2-7"
 }
 
 test "stopping waiting gives up on what has been shown, and the stream goes on" {
-  sent = send(4)
+  stream = send(4)
   var receiver = new_receiver()
   expect receiver.stop_waiting().is_empty()
-  expect receiver.receive(sent.parities[0]).is_empty()
-  expect sent.describe(receiver.stop_waiting()) == "lost 0-2"
+  expect receiver.receive(stream.parities()[0]).is_empty()
+  expect stream.describe(receiver.stop_waiting()) == "lost 0-2"
   expect receiver.stop_waiting().is_empty()
-  expect receiver.receive(sent.datagrams[0]).is_empty()
-  expect receiver.receive(sent.datagrams[1]).is_empty()
-  expect sent.describe(receiver.receive(sent.datagrams[3])) == "3"
+  expect stream.feed_packets(edit receiver, [0, 1, 3]) == ["", "", "3"]
 }
 
 // test/stream.stet does this with a sender that really has sent a million packets.
 test "a viewer who joins late hears of one run of losses" {
-  sent = send(2)
+  stream = send(2)
   first = each(999_999, 1 << 62)
   var receiver = new_receiver()
-  expect receiver.receive(moved_to(first, sent.datagrams[0]))
+  expect receiver.receive(moved_to(first, stream.datagrams()[0]))
     == [:lost(Run { first: 0, last: first - 6 })]
   expect receiver.stop_waiting() == [
     :lost(Run { first: first - 5, last: first - 1 }),
-    :packet(Packet { number: first, bytes: sent.packets[0] }),
+    :packet(Packet { number: first, bytes: stream.packets[0] }),
   ]
 
-  expect receiver.receive(moved_to(first, sent.datagrams[1]))
-    == [:packet(Packet { number: first + 1, bytes: sent.packets[1] })]
+  expect receiver.receive(moved_to(first, stream.datagrams()[1]))
+    == [:packet(Packet { number: first + 1, bytes: stream.packets[1] })]
 }
 
 test "a packet with other bytes is refused while the first is held" {
-  sent = send(3)
+  stream = send(3)
   var receiver = new_receiver()
   for n in [0, 2] {
-    _ = receiver.receive(sent.datagrams[n])
-    expect receiver.receive(with_last_byte_changed(sent.datagrams[n])) fails :conflicting
+    _ = receiver.receive(stream.datagrams()[n])
+    expect receiver.receive(with_last_byte_changed(stream.datagrams()[n])) fails :conflicting
   }
 
-  expect sent.describe(receiver.receive(sent.datagrams[1])) == "1, 2"
-  expect receiver.receive(with_last_byte_changed(sent.datagrams[2])).is_empty()
+  expect stream.feed_packets(edit receiver, [1]) == ["1, 2"]
+  expect receiver.receive(with_last_byte_changed(stream.datagrams()[2])).is_empty()
 }
 
 test "datagrams that disagree about a block's ends are refused, whichever comes second" {
@@ -76,13 +74,13 @@ test "datagrams that disagree about a block's ends are refused, whichever comes 
   short = send(6, flushes: [1])
   (one, other) = each(
     // One ends the first block at two packets, and the other doesn't.
-    (short.parities[0], whole.parities[1]),
-    (short.parities[0], whole.datagrams[2]),
+    (short.parities()[0], whole.parities()[1]),
+    (short.parities()[0], whole.datagrams()[2]),
     // One begins a block at packet 2, and the other has that packet in the first block.
-    (short.datagrams[2], whole.datagrams[2]),
-    (short.datagrams[4], whole.parities[0]),
+    (short.datagrams()[2], whole.datagrams()[2]),
+    (short.datagrams()[4], whole.parities()[0]),
     // One has packet 3 in a block that begins at 2, and the other begins a block there.
-    (short.datagrams[3], whole.datagrams[5]),
+    (short.datagrams()[3], whole.datagrams()[5]),
   )
 
   var receiver = new_receiver(), reversed = new_receiver()
