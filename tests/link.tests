@@ -85,6 +85,12 @@ pub fn Stream.parities(self) -> List<List<u8>> {
   @sent.filter(datagram => datagram.own is none).map(datagram => datagram.bytes)
 }
 
+// The packet that the datagram at this position shows: its own, or for a parity its block's last.
+pub fn Stream.shown_by(self, which: Int) -> Int {
+  block = @blocks[@sent[which].block]
+  @sent[which].own else (block.first + block.count - 1)
+}
+
 // Describes events as in "lost 0-1, 2, 3", and calls a packet wrong if it isn't the one sent.
 pub fn Stream.describe(self, events: [Event]) -> Text {
   words = events.map(event => match event {
