@@ -36,38 +36,18 @@ fn join_late() {
   check(is_packet(next, 1_000_000, 9), "the stream goes on")
 }
 
-// Each block loses as many of its longest packets as it has parities.
-fn largest_blocks(sources: Int, parities: Int) {
-  code = Code.new(sources, parities)
+// Sends a block of the longest packets under each of the limits, and loses the first `losses`
+// packets of each.
+fn carry_blocks(code: Code, limits: [Int], losses: Int) {
   var sender = Sender.new(code, stream: 7, max_limit), next = 0
   var receiver = Receiver.new(code, stream: 7, max_limit, max_window)
-  size = sender.max_packet_size()
-  for number in 0..4 * sources {
-    datagrams = sender.send(packet_for(number, size))
-    for datagram in datagrams[if number % sources < parities { 1 } else { 0 }..] {
-      for event in receiver.receive(datagram) {
-        check(is_packet(event, next, size), "packets are as sent")
-        next += 1
-      }
-    }
-  }
-
-  check(next == 4 * sources, "every packet is handed over")
-}
-
-// The limit swings between its extremes, and each block loses its first packet.
-fn widest_changes(sources: Int, parities: Int) {
-  code = Code.new(sources, parities)
-  least = 21 + code.max_overhang()
-  var sender = Sender.new(code, stream: 7, max_limit), next = 0
-  var receiver = Receiver.new(code, stream: 7, max_limit, max_window)
-  for block, limit in [max_limit, least, max_limit, least] {
-    for index in 0..sources {
+  for block, limit in limits {
+    for index in 0..code.sources {
       sender.set_limit(limit)
       size = sender.max_packet_size()
-      datagrams = sender.send(packet_for(block * sources + index, size))
+      datagrams = sender.send(packet_for(block * code.sources + index, size))
       check(datagrams.all(datagram => datagram.size <= limit), "datagrams are within the limit")
-      for datagram in datagrams[if index == 0 { 1 } else { 0 }..] {
+      for datagram in datagrams[if index < losses { 1 } else { 0 }..] {
         for event in receiver.receive(datagram) {
           check(is_packet(event, next, size), "packets are as sent")
           next += 1
@@ -76,7 +56,16 @@ fn widest_changes(sources: Int, parities: Int) {
     }
   }
 
-  check(next == 4 * sources, "every packet is handed over")
+  check(next == limits.size * code.sources, "every packet is handed over")
+}
+
+// Each block loses as many packets as it has parities.
+fn largest_blocks(code: Code) { carry_blocks(code, [max_limit; 4], losses: code.parities) }
+
+// The limit swings between its extremes.
+fn widest_changes(code: Code) {
+  least = 21 + code.max_overhang()
+  carry_blocks(code, [max_limit, least, max_limit, least], losses: 1)
 }
 
 // The most blocks that a receiver can hold, in random order, all waiting for packet 0.
@@ -113,10 +102,13 @@ fn main() {
   start = Clock.monotonic()
   join_late()
   for (sources, parities) in [(255, 0), (200, 55), (128, 127), (1, 254)] {
-    largest_blocks(sources, parities)
+    largest_blocks(Code.new(sources, parities))
   }
 
-  for (sources, parities) in [(254, 1), (128, 127), (1, 254)] { widest_changes(sources, parities) }
+  for (sources, parities) in [(254, 1), (128, 127), (1, 254)] {
+    widest_changes(Code.new(sources, parities))
+  }
+
   fullest_window()
   long_runs()
   Console.print("all the streams took {Clock.monotonic() - start}")
