@@ -50,6 +50,26 @@ test "an impossible length leaves even the other lost packets out" {
   expect_damaged(shards, [1, 4, 5])
 }
 
+test "only the lowest parities that a repair needs are looked at" {
+  code = Code.new(3, 2)
+  shards = shards_of(code, ["Four!", "Dot ball.", "Out!"].map(ball => copy ball.bytes))
+  var decoder = Decoder.new()
+
+  var bad_second = block_of(code, shards, [0, 2, 3])
+  bad_second.add(4, [0])
+  decoder.repair(edit bad_second)
+  expect bad_second.shard(1) == some("Dot ball.".bytes)
+
+  var no_first = block_of(code, shards, [0, 2, 4])
+  decoder.repair(edit no_first)
+  expect no_first.shard(1) == some("Dot ball.".bytes) and no_first.shard(3) is none
+
+  var bad_first = block_of(code, shards, [0, 2, 4])
+  bad_first.add(3, [0])
+  expect decoder.repair(edit bad_first) fails :damaged
+  expect bad_first.shard(1) is none
+}
+
 type Sources = Int where 1 <= it <= 6
 type Index = Int where -1 <= it <= 12
 

@@ -1,7 +1,7 @@
 // The count of datagrams in a row that were far behind.
 
 import zigzag { Code, Receiver, Sender }
-import ./link { moved_to, new_receiver, send_balls, with_last_byte_changed }
+import ./link { moved_to, new_receiver, send_balls, with_byte, with_last_byte_changed }
 
 // A receiver that has had all fifteen datagrams, none of which was far behind.
 fn caught_up() -> Receiver {
@@ -69,4 +69,23 @@ test "a datagram that helps a repair can be far behind, but one that conflicts i
   expect receiver.receive(with_last_byte_changed(p0)) fails :conflicting
   expect receiver.receive(moved_to(7, p0)) fails :conflicting
   expect stream.feed(edit receiver, [p1]) == ["2"] and receiver.far_behind == 2
+}
+
+test "a packet that's far behind helps to repair a block that a flush has moved" {
+  stream = send_balls(flushes: [1])
+  expect stream.datagrams().map(datagram => datagram.load_be64(8)) == [0, 0, 2, 2, 2, 5, 5, 5, 8]
+
+  var receiver = new_receiver()
+  expect stream.feed_packets(edit receiver, [0, 1, 8, 4, 2]) == ["0", "1", "lost 2-2", "", ""]
+  expect receiver.far_behind == 1
+  expect stream.feed(edit receiver, [stream.parities()[2]]) == ["3, 4"]
+  expect receiver.far_behind == 0
+}
+
+test "a datagram that begins inside a finished block clears the count, and shows no packet" {
+  [_, _, p2, .., p8] = send_balls().datagrams() else panic("nine were sent")
+  var receiver = caught_up()
+  expect p8[15] == 6
+  expect counts(edit receiver, [p2, with_byte(p8, at: 15, 7)]) == [1, 0]
+  expect receiver.stop_waiting().is_empty()
 }

@@ -125,6 +125,20 @@ test "an open block doesn't hold the limit up if the code has no parities" {
   expect sizes(if each(true, false) { sender.send("b")[1..] } else { sender.flush() }).is_empty()
 }
 
+test "a block of one packet is never open, so the limit can go straight down" {
+  var sender = Sender.new(Code.new(1, 2), stream: 7, limit: 100)
+  expect sizes(sender.send(List.filled(72, 1))) == [92, 100, 100]
+  sender.set_limit(29)
+  expect sender.max_packet_size() == 1 and sender.starting_limit() == 100
+}
+
+test "the largest overhang leaves the limit little room to fall" {
+  var sender = Sender.new(Code.new(128, 127), stream: 7, limit: 65_507)
+  sender.set_limit(64_037)
+  expect sender.max_packet_size() == 1
+  expect sender.set_limit(64_036) fails :too_low(64_037)
+}
+
 test "a refused change says what's wrong" {
   reasons: List<LimitRefused> = [:too_low(45), :above_start(100), :open_block_needs(80)]
   expect reasons.map(reason => "{reason}") == [

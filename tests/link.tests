@@ -113,10 +113,15 @@ pub fn Stream.feed_packets(self, edit receiver: Receiver, numbers: [Int]) -> Lis
   @feed(edit receiver, numbers.map(number => datagrams[number]))
 }
 
-pub fn with_last_byte_changed(datagram: [u8]) -> List<u8> {
+pub fn with_byte(datagram: [u8], at: Int, byte: u8) -> List<u8> {
   var changed = copy datagram
-  changed[changed.size - 1] ^= 1
+  changed[at] = byte
   changed
+}
+
+pub fn with_last_byte_changed(datagram: [u8]) -> List<u8> {
+  last = datagram.size - 1
+  with_byte(datagram, at: last, datagram[last] ^ 1)
 }
 
 // Rewrites the number that a datagram's block begins at.

@@ -1,5 +1,7 @@
-import zigzag { Code, Packet, Receiver, Run }
-import ./link { moved_to, new_receiver, send, with_last_byte_changed }
+import zigzag { Code, Packet, Receiver, Run, Sender }
+import ./link {
+  Stream, moved_to, new_receiver, send, send_balls, with_byte, with_last_byte_changed,
+}
 
 test "a window is from one block to 65,536 packets" {
   code = Code.new(3, 2)
@@ -7,6 +9,34 @@ test "a window is from one block to 65,536 packets" {
   expect Receiver.new(code, stream: 7, limit: 100, window: 2) fails :bad_window(2)
   expect Receiver.new(code, stream: 7, limit: 100, window: 65_537) fails :bad_window(65_537)
   expect Receiver.new(code, stream: 7, limit: 44, window: 6) fails :limit_too_low(44)
+}
+
+test "settings with several faults get one reason" {
+  expect Receiver.new(
+    Code.new(200, 56),
+    stream: 7,
+    limit: 70_000,
+    window: 0,
+  ) fails :too_many_shards(256)
+
+  code = Code.new(3, 2)
+  expect Receiver.new(code, stream: 7, limit: 70_000, window: 0) fails :limit_too_high(70_000)
+  expect Receiver.new(code, stream: 7, limit: 44, window: 0) fails :limit_too_low(44)
+  expect Receiver.new(code, stream: 7, limit: 45, window: 0) fails :bad_window(0)
+}
+
+test "a datagram with two faults gets one reason" {
+  p0 = send_balls().datagrams()[0]
+  expect p0.size == 26
+
+  var receiver = new_receiver()
+  foreign = with_byte(p0, at: 7, 8)
+  expect receiver.receive(foreign + List.filled(101 - 26, u8(0))) fails :over_limit
+  expect receiver.receive(foreign[..19]) fails :cut
+  expect receiver.receive(with_byte(foreign, at: 1, 2)) fails :bad_header
+  expect receiver.receive(foreign[..25]) fails :other_stream(8)
+  expect receiver.receive(with_byte(foreign, at: 2, 4)) fails :other_stream(8)
+  expect receiver.receive(with_byte(p0, at: 2, 4) + [0]) fails :other_code
 }
 
 test "a packet is handed over once all the earlier ones have been" {
@@ -55,6 +85,23 @@ test "a viewer who joins late hears of one run of losses" {
 
   expect receiver.receive(moved_to(first, stream.datagrams()[1]))
     == [:packet(Packet { number: first + 1, bytes: stream.packets[1] })]
+}
+
+test "a viewer who joins in mid-stream hears no packet for a whole window" {
+  code = Code.new(8, 4)
+  var stream = Stream { code, sender: Sender.new(code, stream: 7, limit: 1472) }
+  var receiver = Receiver.new(code, stream: 7, limit: 1472, window: 256)
+  stream.send(List.filled_by(1256, n => concat(["ball {n}"])))
+
+  // Packet 1,000 begins a block, so 125 blocks of twelve datagrams have gone before it.
+  joined = stream.sent[125 * 12..]
+  expect stream.feed(edit receiver, joined.map(datagram => datagram.bytes))
+    == joined.map(datagram => match datagram.own {
+      none => ""
+      some(1000) => "lost 0-744"
+      some(1255) => "lost 999-999, " + List.filled_by(256, i => "{1000 + i}").join(", ")
+      some(number) => "lost {number - 256}-{number - 256}"
+    })
 }
 
 test "a packet with other bytes is refused while the first is held" {

@@ -1,5 +1,7 @@
 import zigzag { Code, Packet, Receiver, Sender }
-import ./link { Stream, new_receiver, new_sender, new_stream, send, with_last_byte_changed }
+import ./link {
+  Stream, new_receiver, new_sender, new_stream, send, send_balls, with_last_byte_changed,
+}
 import ./samples { packets_of }
 
 test "packets come back at their own lengths, even an empty one" {
@@ -37,6 +39,15 @@ test "packets that were reported lost still help to repair the rest of their blo
   var receiver = new_receiver()
   arrivals = [7, 0, 1].map(n => stream.datagrams()[n]) + [stream.parities()[1]]
   expect stream.feed(edit receiver, arrivals) == ["lost 0-1", "", "", "2"]
+}
+
+test "a block can still be repaired after the receiver has stopped waiting for part of it" {
+  stream = send_balls()
+  var receiver = new_receiver()
+  expect stream.feed_packets(edit receiver, [1]) == [""]
+  expect stream.describe(receiver.stop_waiting()) == "lost 0-0, 1"
+  expect stream.feed(edit receiver, stream.parities()[..2]) == ["", "2"]
+  expect stream.feed_packets(edit receiver, [2]) == [""]
 }
 
 test "refused datagrams leave no trace in a repair" {
