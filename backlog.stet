@@ -11,16 +11,16 @@ import ./rows { out_of_memory }
 import ./sent { Sent }
 import ./settings { Settings, max_shards, max_window }
 
-// Each block's key is the number of its first packet. Every block that begins before `oldest` is
-// finished with.
+// Each block's key is the number of its first packet.
 pub type Backlog {
   pub readonly settings: Settings,
   blocks: SortedMap<Int, Held>,
-  pub readonly oldest: Int = 0,
+  // Every block that begins before this packet is finished with, even one that was never heard of.
+  pub readonly finished_before: Int = 0,
 }
-  claim @blocks.is_valid() and @oldest >= 0
+  claim @blocks.is_valid() and @finished_before >= 0
   claim every entry in @blocks.entries() {
-    @oldest <= entry.key <= 1 << 62
+    @finished_before <= entry.key <= 1 << 62
       and entry.value.is_valid(@settings)
       and entry.value.extent() >= 1
   }
@@ -40,6 +40,9 @@ pub type Backlog {
 pub fn Backlog.new(settings: Settings) -> Backlog { Backlog { settings, blocks: SortedMap.new() } }
 
 pub fn Backlog.count_blocks(self) -> Int { @blocks.size }
+
+// One more than the number of the last packet that a block is known to have.
+inline fn known_end(entry: Entry<Int, Held>) -> Int { entry.key + entry.value.extent() }
 
 // Blocks don't overlap, so this is the only one that can have the packet with this number.
 fn Backlog.latest_block(self, number: Int) -> read Entry<Int, Held>? {
@@ -77,7 +80,7 @@ pub fn Backlog.find_packet(self, start: Int, end: Int) -> Int {
     }
 
     if entry.key >= end { break }
-    for number in max(start, entry.key)..min(end, entry.key + entry.value.extent()) {
+    for number in max(start, entry.key)..min(end, known_end(entry)) {
       invariant lacks(entry, start, number)
 
       if entry.value.packet(number - entry.key) is not none { return number }
@@ -94,10 +97,10 @@ pub fn Backlog.contradicts(self, header: Header, shard: [u8]) -> Bool {
 
   entry = @latest_block(header.end() - 1) else return false
   if entry.key == header.first { return entry.value.contradicts(header, shard) }
-  entry.key + entry.value.extent() > header.first
+  known_end(entry) > header.first
 }
 
-pub fn Backlog.is_too_late(self, header: Header) -> Bool { header.first < @oldest }
+pub fn Backlog.is_too_late(self, header: Header) -> Bool { header.first < @finished_before }
 
 pub fn Backlog.add(edit self, edit decoder: Decoder, header: Header, shard: [u8]) {
   proved require @count_blocks() < max_window + max_shards
@@ -106,7 +109,7 @@ pub fn Backlog.add(edit self, edit decoder: Decoder, header: Header, shard: [u8]
   claim never panics except [out_of_memory, count_is_full]
   claim out_of_memory never called
   claim before count_is_full() { old decoder.schedules_built == 1 << 56 }
-  claim @settings == old @settings and @oldest == old @oldest
+  claim @settings == old @settings and @finished_before == old @finished_before
   claim every end: Int {
     if (old self).ends_by(end) { @ends_by(max(end, header.end())) }
   }
@@ -147,35 +150,46 @@ fn begin_block(edit blocks: SortedMap<Int, Held>, first: Int) {
   _ = blocks.put(first, Held.new())
 }
 
-// Drops the blocks that can't have a packet with this number or a higher one.
+// Finishes with the blocks that can't have packet `next` or a later one, and drops them.
 pub fn Backlog.forget_before(edit self, next: Int) {
   require next >= 0
   claim never panics
   claim terminates
   claim @settings == old @settings
-  claim max(old @oldest, next - @settings.code.sources + 1) <= @oldest <= max(old @oldest, next)
+  claim max(old @finished_before, next - @settings.code.sources + 1)
+    <= @finished_before
+    <= max(old @finished_before, next)
   claim every entry in @blocks.entries() { (old self).blocks.entries().has(entry) }
   claim every entry in (old self).blocks.entries() {
-    entry.key < @oldest or @blocks.entries().has(entry)
+    entry.key < @finished_before or @blocks.entries().has(entry)
   }
 
   claim every sent: Sent {
     if (old self).follows(sent) {
-      @follows(sent) and (@oldest <= max(old @oldest, sent.first) or sent.end() <= next)
+      @follows(sent)
+        and (@finished_before <= max(old @finished_before, sent.first) or sent.end() <= next)
     }
   }
 
-  // `oldest` moves past all that's known of each block that's dropped, so that no other can begin
-  // inside it.
-  var oldest = max(@oldest, next - @settings.code.sources + 1)
-  if @latest_block(next) is some(entry) {
-    end = entry.key + entry.value.extent()
-    is_finished = entry.key < oldest or (entry.value.is_closed() and end <= next)
-    oldest = max(oldest, if is_finished { end } else { entry.key })
-  }
+  boundary = @end_of_finished(next)
+  while @blocks.first() is some(entry) and entry.key < boundary { _ = @blocks.pop_first() }
+  @finished_before = boundary
+}
 
-  while @blocks.first() is some(entry) and entry.key < oldest { _ = @blocks.pop_first() }
-  @oldest = oldest
+// Where the finished blocks end, once the player has heard of every packet before `next`. That's
+// past all that's known of each of them, so that no other block can begin inside one.
+inline fn Backlog.end_of_finished(self, next: Int) -> Int {
+  // The first way to finish is to begin k or more packets back, since no block is longer than k.
+  // That needs no datagram of the block, but one that's held may be known to reach further.
+  by_distance = max(@finished_before, next - @settings.code.sources + 1)
+  latest = @latest_block(next) else return by_distance
+  if latest.key < by_distance { return max(by_distance, known_end(latest)) }
+
+  // The second is for a parity to have said where the block ends, and for the player to be there.
+  if latest.value.is_closed() and known_end(latest) <= next { return known_end(latest) }
+
+  // The latest block may have more to hand over, but all the earlier ones end by its start.
+  latest.key
 }
 
 // The claims are written in terms of these definitions.
@@ -209,7 +223,7 @@ pub spec fn Backlog.holds(self, number: Int, bytes: [u8]) -> Bool {
 // Whether a block that began at this number would be too late, or would begin inside one that's
 // held.
 pub spec fn Backlog.rules_out(self, first: Int) -> Bool {
-  first < @oldest or any entry in @blocks.entries() { entry.key < first < end_of(entry) }
+  first < @finished_before or any entry in @blocks.entries() { entry.key < first < end_of(entry) }
 }
 
 // Whether it has what has arrived of this block, unless it's finished with it, and has nothing else
@@ -224,7 +238,7 @@ pub spec fn Backlog.follows(self, sent: Sent) -> Bool {
         end_of(entry) <= sent.first or entry.key >= sent.end()
       }
     })
-    and (sent.first < @oldest
+    and (sent.first < @finished_before
       or sent.arrived.is_empty()
       or any entry in @blocks.entries() { entry.key == sent.first })
 }

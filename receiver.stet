@@ -30,7 +30,7 @@ pub type Receiver {
   }
   claim every method except [receive] { @far_behind == old @far_behind }
   claim 0 <= @next <= @shown <= (1 << 62) + 255 and @shown - @window <= @next
-  claim @next - @backlog.settings.code.sources < @backlog.oldest <= @next
+  claim @next - @backlog.settings.code.sources < @backlog.finished_before <= @next
   claim @backlog.ends_by(@shown)
   // No packet is kept waiting once all the earlier ones have been heard of.
   claim not @backlog.has(@next)
@@ -93,7 +93,7 @@ pub fn Receiver.receive(edit self, datagram: [u8]) -> List<Event> fails Refused 
   claim every header: Header {
     if succeeds and is_datagram(datagram, @backlog.settings, header) {
       @shown
-        == if header.first < old @backlog.oldest {
+        == if header.first < old @backlog.finished_before {
           old @shown
         } else {
           max(old @shown, header.end())
@@ -187,7 +187,9 @@ fn hand_over(edit backlog: Backlog, edit next: Int, awaited: Int) -> List<Event>
   claim are_in_order(result, old next, next)
   claim next >= max(old next, awaited) and not backlog.has(next)
   claim backlog.settings == old backlog.settings
-  claim next - backlog.settings.code.sources < backlog.oldest <= max(old backlog.oldest, next)
+  claim next - backlog.settings.code.sources
+    < backlog.finished_before
+    <= max(old backlog.finished_before, next)
   claim every end: Int {
     if (old backlog).ends_by(end) {
       backlog.ends_by(end) and next <= max(end, max(old next, awaited))
@@ -310,5 +312,5 @@ pub spec fn are_right(events: [Event], code: Code, sent: Sent) -> Bool {
 internal spec fn Receiver.follows(self, sent: Sent) -> Bool { follows(@backlog, @next, sent) }
 
 spec fn follows(backlog: Backlog, next: Int, sent: Sent) -> Bool {
-  backlog.follows(sent) and (backlog.oldest <= sent.first or sent.end() <= next)
+  backlog.follows(sent) and (backlog.finished_before <= sent.first or sent.end() <= next)
 }

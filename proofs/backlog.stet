@@ -4,8 +4,8 @@ part of backlog
 
 // Each block, and each shard, takes up at least one packet's number.
 pub proof fn is_bounded(backlog: Backlog, end: Int) {
-  require backlog.ends_by(end) and backlog.oldest <= end
-  claim backlog.is_at_most(end - backlog.oldest)
+  require backlog.ends_by(end) and backlog.finished_before <= end
+  claim backlog.is_at_most(end - backlog.finished_before)
 
   if backlog.count_blocks() > 0 { first_are_bounded(backlog, backlog.count_blocks()) }
 }
@@ -14,7 +14,7 @@ proof fn first_are_bounded(backlog: Backlog, count: Int) {
   require 1 <= count <= backlog.count_blocks()
 
   spec entries = backlog.blocks.entries()
-  spec numbers = end_of(entries[count - 1]) - backlog.oldest
+  spec numbers = end_of(entries[count - 1]) - backlog.finished_before
   claim count <= numbers
   claim entries[..count].sum(entry => entry.value.extent()) <= numbers
   claim entries[..count].sum(entry => entry.value.shards_here()) <= numbers
@@ -28,7 +28,7 @@ proof fn first_are_bounded(backlog: Backlog, count: Int) {
 }
 
 pub proof fn has_its_packets(backlog: Backlog, sent: Sent, number: Int) {
-  require backlog.follows(sent) and backlog.oldest <= sent.first
+  require backlog.follows(sent) and backlog.finished_before <= sent.first
   require sent.is_owed(backlog.settings.code, number)
   claim backlog.has(number)
 
