@@ -1,13 +1,16 @@
 // A datagram is a header and then one shard. README.md gives the header's layout.
 
 import ./format { spread }
-import ./settings { Settings, header_size }
+import ./settings { Settings, header_size, max_shards }
 
 // "Z", and then the layout's version.
 const magic: u16 = 0x5A01
 
 // No block begins later, which keeps sums of packets' numbers within an Int.
 pub const max_first = 1 << 62
+
+// No packet's number is this high, since a block has at most `max_shards` packets.
+pub const max_end = max_first + max_shards
 
 pub type First = Int where 0 <= it <= max_first
 

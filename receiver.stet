@@ -6,7 +6,7 @@ import ./backlog {
   Backlog, accepts_what_was_sent, has_its_packets, holds_what_was_sent, is_bounded,
 }
 import ./code { Code }
-import ./datagram { Header, Refused, is_datagram, read_header }
+import ./datagram { Header, Refused, is_datagram, max_end, read_header }
 import ./decoder { Decoder, count_is_full }
 import ./rows { out_of_memory }
 import ./sent { Sent }
@@ -29,7 +29,7 @@ pub type Receiver {
     @window == old @window and @backlog.settings == old @backlog.settings
   }
   claim every method except [receive] { @far_behind == old @far_behind }
-  claim 0 <= @next <= @shown <= (1 << 62) + 255 and @shown - @window <= @next
+  claim 0 <= @next <= @shown <= max_end and @shown - @window <= @next
   claim @next - @backlog.settings.code.sources < @backlog.finished_before <= @next
   claim @backlog.ends_by(@shown)
   // No packet is kept waiting once all the earlier ones have been heard of.
@@ -156,13 +156,18 @@ pub fn Receiver.receive(edit self, datagram: [u8]) -> List<Event> fails Refused 
   if @backlog.contradicts(header, shard) { fail :conflicting }
 
   // No datagram may cause a panic, even after the centuries that it would take to fill the count.
-  @far_behind = if header.end() <= @shown - @window { @far_behind.saturating_add(1) } else { 0 }
+  @far_behind = if header.end() <= @window_start() { @far_behind.saturating_add(1) } else { 0 }
   if @backlog.is_too_late(header) { return [] }
 
   @backlog.add(edit @decoder, header, shard)
   @shown = max(@shown, header.end())
-  hand_over(edit @backlog, edit @next, @shown - @window)
+  hand_over(edit @backlog, edit @next, @window_start())
 }
+
+// The lowest packet that's less than a window below the highest that's known to have been sent. The
+// receiver gives up on a missing packet before this one, and a datagram that shows one is far
+// behind.
+fn Receiver.window_start(self) -> Int { @shown - @window }
 
 // Gives up on every missing packet up to the highest that's known to have been sent. Call it at a
 // deadline, or when the stream ends. The stream can go on afterwards.
@@ -181,7 +186,7 @@ pub fn Receiver.stop_waiting(edit self) -> List<Event> {
 
 // Moves on to the first missing packet that's still awaited, which is at `awaited` or later.
 fn hand_over(edit backlog: Backlog, edit next: Int, awaited: Int) -> List<Event> {
-  proved require 0 <= next <= (1 << 62) + 255 and awaited <= (1 << 62) + 255
+  proved require 0 <= next <= max_end and awaited <= max_end
   claim never panics
   claim terminates
   claim are_in_order(result, old next, next)
@@ -209,11 +214,11 @@ fn hand_over(edit backlog: Backlog, edit next: Int, awaited: Int) -> List<Event>
 
   var events = List<Event>()
   loop {
-    invariant are_in_order(events, old next, next) and old next <= next <= (1 << 62) + 255
+    invariant are_in_order(events, old next, next) and old next <= next <= max_end
 
     // Each event so far says what the backlog has, or lacks.
     invariant every event in events { event.start() >= old next and is_true_of(event, backlog) }
-    decreases (1 << 62) + 255 - next
+    decreases max_end - next
 
     if backlog.packet(next) is some(bytes) {
       events.push(:packet(Packet { number: next, bytes }))
