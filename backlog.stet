@@ -105,7 +105,7 @@ pub fn Backlog.is_too_late(self, header: Header) -> Bool { header.first < @finis
 pub fn Backlog.add(edit self, edit decoder: Decoder, header: Header, shard: [u8]) {
   proved require @count_blocks() < max_window + max_shards
   proved require not @contradicts(header, shard) and not @is_too_late(header)
-  proved require header.fits(@settings, shard.size) and shard.size <= @settings.limit - 20
+  proved require header.fits(@settings, shard.size) and shard.size <= @settings.max_shard()
   claim never panics except [out_of_memory, count_is_full]
   claim out_of_memory never called
   claim before count_is_full() { old decoder.schedules_built == 1 << 56 }

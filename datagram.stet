@@ -59,7 +59,7 @@ pub fn Header.extent(self) -> Size {
 pub fn Header.end(self) -> Int { @first + @extent() }
 
 pub fn write(settings: Settings, header: Header, shard: [u8]) -> List<u8> {
-  require shard.size <= settings.limit - header_size
+  require shard.size <= settings.starting_limit - header_size
   claim result.size == 20 + shard.size and has_header(result, settings, header)
   claim result[20..] == shard
 
@@ -85,7 +85,7 @@ pub fn read_header(settings: Settings, bytes: [u8]) -> Header fails Refused {
     if is_datagram(bytes, settings, header) { succeeds and result == header }
   }
 
-  if bytes.size > settings.limit { fail :over_limit }
+  if bytes.size > settings.starting_limit { fail :over_limit }
   if bytes.size < header_size { fail :cut }
   if bytes.load_be16(0) != magic { fail :bad_header }
   if bytes.load_be32(4) != settings.stream { fail :other_stream(bytes.load_be32(4)) }
@@ -106,18 +106,20 @@ fn Header.is_possible(self, settings: Settings, size: Size) -> Bool {
   claim result == @fits(settings, size)
 
   code = settings.code
-  if not @is_parity() { return @index < code.sources and size <= settings.max_packet }
+  if not @is_parity() {
+    return @index < code.sources and size <= settings.max_packet()
+  }
 
   @count <= code.sources
     and @index < code.parities
-    and 0 <= size - code.shortened(@count).overhang(@index) <= settings.max_packet
+    and 0 <= size - code.shortened(@count).overhang(@index) <= settings.max_packet()
 }
 
 // The claims are written in terms of these definitions.
 
 // Whether a sender with these settings could have written the bytes, with this header.
 pub spec fn is_datagram(bytes: [u8], settings: Settings, header: Header) -> Bool {
-  bytes.size <= settings.limit
+  bytes.size <= settings.starting_limit
     and has_header(bytes, settings, header)
     and header.fits(settings, bytes.size - 20)
 }
@@ -138,10 +140,10 @@ pub spec fn has_header(bytes: [u8], settings: Settings, header: Header) -> Bool 
 // Whether the code has such a shard, and packets that are allowed could give it this size.
 pub spec fn Header.fits(self, settings: Settings, size: Int) -> Bool {
   if @count == 0 {
-    return @index < settings.code.sources and size <= settings.max_packet
+    return @index < settings.code.sources and size <= settings.max_packet()
   }
 
   @count <= settings.code.sources
     and @index < settings.code.parities
-    and 0 <= size - 8 - 8 * spread(@count, @index) <= settings.max_packet
+    and 0 <= size - 8 - 8 * spread(@count, @index) <= settings.max_packet()
 }

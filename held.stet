@@ -48,7 +48,7 @@ pub fn Held.contradicts(self, header: Header, shard: [u8]) -> Bool {
 // Keeps a shard that doesn't contradict the others, if it's new and may be of use.
 pub fn Held.add(edit self, edit decoder: Decoder, settings: Settings, header: Header, shard: [u8]) {
   proved require @is_valid(settings) and not @contradicts(header, shard)
-  proved require header.fits(settings, shard.size) and shard.size <= settings.limit - 20
+  proved require header.fits(settings, shard.size) and shard.size <= settings.max_shard()
   claim never panics except [out_of_memory, count_is_full]
   claim out_of_memory never called
   claim before count_is_full() { old decoder.schedules_built == 1 << 56 }
@@ -65,7 +65,7 @@ pub fn Held.add(edit self, edit decoder: Decoder, settings: Settings, header: He
 
 fn Held.keep(edit self, settings: Settings, header: Header, shard: [u8]) {
   proved require @is_valid(settings) and not @contradicts(header, shard)
-  proved require header.fits(settings, shard.size) and shard.size <= settings.limit - 20
+  proved require header.fits(settings, shard.size) and shard.size <= settings.max_shard()
   claim never panics
   claim @is_within(settings) and @extent() == max((old self).extent(), header.extent())
   claim every sent: Sent {
@@ -105,7 +105,7 @@ fn Held.repair(edit self, edit decoder: Decoder, settings: Settings) {
   spec arrived = block
 
   // The decoder's claims take over from here.
-  prove arrived.is_within(settings.limit - 20)
+  prove arrived.is_within(settings.max_shard())
   prove every sent: Sent {
     if (old self).follows(sent) { arrived.is_from(sent.packets) }
   }
@@ -114,7 +114,7 @@ fn Held.repair(edit self, edit decoder: Decoder, settings: Settings) {
   // again with more of them could rebuild wrong packets.
   {
     decoder.repair(edit block)
-    proof repair_adds_nothing_longer(arrived, block, settings.limit - 20)
+    proof repair_adds_nothing_longer(arrived, block, settings.max_shard())
   } catch e {
     if e is :too_few(_) { panic("the shards have been counted") }
   }
@@ -170,8 +170,8 @@ spec fn is_full(slots: [List<u8>?], index: Int) -> Bool {
 pub spec fn Held.is_within(self, settings: Settings) -> Bool {
   @packets.size <= settings.code.sources
     and @parities.size == (if @stage == :collecting { settings.code.parities } else { 0 })
-    and are_at_most(@packets, settings.limit - 20)
-    and are_at_most(@parities, settings.limit - 20)
+    and are_at_most(@packets, settings.max_shard())
+    and are_at_most(@parities, settings.max_shard())
 }
 
 spec fn are_at_most(slots: [List<u8>?], size: Int) -> Bool {

@@ -3,10 +3,9 @@
 import ./code { Code, overhang_is_bounded }
 import ./datagram { First, Header, is_datagram, write }
 import ./format { is_parity, longest_of }
-import ./settings { InvalidSettings, Settings, are_allowed, header_size }
+import ./settings { InvalidSettings, Settings, are_allowed }
 
 pub type Sender {
-  // These are the receiver's too, so they keep the starting limit.
   settings: Settings,
   // The most bytes in a datagram now.
   pub readonly limit: Size,
@@ -14,9 +13,9 @@ pub type Sender {
   first: First = 0,
   packets: List<List<u8>> = [],
 }
-  claim 20 + @settings.code.max_overhang() < @limit <= @settings.limit
+  claim 20 + @settings.code.max_overhang() < @limit <= @settings.starting_limit
   claim @packets.size < @settings.code.sources
-  claim every packet in @packets { packet.size <= @settings.max_packet }
+  claim every packet in @packets { packet.size <= @settings.max_packet() }
   claim @settings.code.parities == 0 or leave_room(@packets, @settings.code, @limit)
   claim every method { @settings == old @settings }
   claim every method { @starting_limit() == (old self).starting_limit() }
@@ -64,7 +63,7 @@ pub fn Sender.new(code: Code, stream: u32, limit: Int) -> Sender fails InvalidSe
 pub fn Sender.starting_limit(self) -> Size {
   claim @limit <= result
 
-  @settings.limit
+  @settings.starting_limit
 }
 
 // Changes the limit at once, to any up to the starting one, which the receiver keeps. If it's
@@ -74,21 +73,20 @@ pub fn Sender.set_limit(edit self, limit: Int) fails LimitRefused {
   claim terminates
   claim succeeds
     == (are_allowed(@settings.code, limit)
-      and limit <= @settings.limit
+      and limit <= @settings.starting_limit
       and (@settings.code.parities == 0 or leave_room(@packets, @settings.code, limit)))
   claim if fails { identical(self, old self) }
   claim if succeeds {
     @limit == limit and @first == old @first and @packets == old @packets
   }
 
-  overhead = header_size + @settings.code.max_overhang()
-  if limit > @settings.limit { fail :above_start(@settings.limit) }
-  if limit <= overhead { fail :too_low(overhead + 1) }
+  if limit > @settings.starting_limit { fail :above_start(@settings.starting_limit) }
+  if limit <= @settings.overhead { fail :too_low(@settings.overhead + 1) }
 
   // The open block's parities are still to be sent, and their size follows its longest packet. The
   // block may yet fill, so they need room for the whole overhang.
   if @settings.code.parities > 0 and @packets.max_by(packet => packet.size) is some(longest) {
-    needed = overhead + longest.size
+    needed = @settings.overhead + longest.size
     if limit < needed { fail :open_block_needs(needed) }
   }
 
@@ -99,7 +97,7 @@ pub fn Sender.set_limit(edit self, limit: Int) fails LimitRefused {
 pub fn Sender.max_packet_size(self) -> Size {
   claim result == @limit - 20 - @settings.code.max_overhang()
 
-  @settings.max_packet - (@settings.limit - @limit)
+  @limit - @settings.overhead
 }
 
 // Returns the packet's datagram, followed by its block's parities if it fills the block.
@@ -159,7 +157,7 @@ pub fn Sender.flush(edit self) -> List<List<u8>> {
 // Returns the datagrams of a block's parities, and begins the next block.
 fn close(settings: Settings, edit first: First, edit packets: List<List<u8>>) -> List<List<u8>> {
   require 1 <= packets.size <= settings.code.sources
-  proved require every packet in packets { packet.size <= settings.max_packet }
+  proved require every packet in packets { packet.size <= settings.max_packet() }
   claim never panics except [numbers_ran_out]
   claim before numbers_ran_out() { old first > (1 << 62) - 255 }
   claim are_parities(result, settings, old first, old packets)

@@ -2,6 +2,8 @@
 
 import ./code { Code }
 
+// Claims and spec functions write 20 instead, on purpose. That pins README.md's number, so they
+// wouldn't follow a slip here.
 pub const header_size = 20
 
 // A header has one byte for a shard's index.
@@ -14,14 +16,15 @@ pub const max_window = 65_536
 
 pub type Limit = Int where header_size < it <= max_limit
 
-// `limit` is the most bytes in a datagram, and `max_packet` the most in a packet.
 pub type Settings {
   pub readonly code: Code,
   pub readonly stream: u32,
-  pub readonly limit: Limit,
-  pub readonly max_packet: Size,
-} where code.sources + code.parities <= max_shards and 1 <= max_packet < limit - header_size
-  claim @max_packet == @limit - 20 - @code.max_overhang()
+  // The most bytes in any of the stream's datagrams. A sender's present limit may be lower.
+  pub readonly starting_limit: Limit,
+  // The header and the code's overhang. Any limit, less this, is the room for a packet.
+  pub readonly overhead: Size,
+} where code.sources + code.parities <= max_shards and header_size < overhead < starting_limit
+  claim @overhead == 20 + @code.max_overhang()
 
 // Each case has the number that was refused.
 pub type InvalidSettings =
@@ -45,7 +48,7 @@ pub fn Settings.new(code: Code, stream: u32, limit: Int) -> Settings fails Inval
   claim never panics
   claim succeeds == are_allowed(code, limit)
   claim if succeeds {
-    result.code == code and result.stream == stream and result.limit == limit
+    result.code == code and result.stream == stream and result.starting_limit == limit
   }
 
   if code.shards() > max_shards { fail :too_many_shards(code.shards()) }
@@ -53,10 +56,21 @@ pub fn Settings.new(code: Code, stream: u32, limit: Int) -> Settings fails Inval
   overhead = header_size + code.max_overhang()
   if limit <= overhead { fail :limit_too_low(limit) }
 
-  Settings { code, stream, limit, max_packet: limit - overhead }
+  Settings { code, stream, starting_limit: limit, overhead }
 }
 
-// The claims are written in terms of this definition.
+// The most bytes in any of the stream's packets.
+pub fn Settings.max_packet(self) -> Size {
+  claim result == @starting_limit - 20 - @code.max_overhang()
+
+  @starting_limit - @overhead
+}
+
+// The claims are written in terms of these definitions.
+
+// The most bytes in any of the stream's shards.
+pub spec fn Settings.max_shard(self) -> Int { @starting_limit - 20 }
+
 pub spec fn are_allowed(code: Code, limit: Int) -> Bool {
   code.sources + code.parities <= 255 and 20 + code.max_overhang() + 1 <= limit <= 65_507
 }
