@@ -245,7 +245,7 @@ If both packets are lost, `a0` is exposed on the right. That uncovers `b0` on th
 A parity is `8 * (1 + |slope| * (k - 1))` bytes longer than the longest packet. So **the overhang is at most `8 * (1 + (m / 2) * (k - 1))` bytes**, where `m / 2` rounds down. It grows with both k and m, so leave room for it in your datagrams. With packets of 1,316 bytes, the parities of 10 + 4 fit in the 1,472 bytes that UDP usually has room for, and some of those of 20 + 5 and 32 + 8 don't.
 
 ## The speed of a block
-bench/stream.stet sends a million blocks of 10 + 4, 20 + 5 and 32 + 8 video packets across a link that loses one shard in ten, in bursts. These are its times for an average block, on one core of an Intel Xeon server. Receiving includes collecting the shards, reading every packet and freeing the block. **It hasn't been timed on a phone.**
+bench/blocks.stet sends a million blocks of 10 + 4, 20 + 5 and 32 + 8 video packets across a link that loses one shard in ten, in bursts. These are its times for an average block, on one core of an Intel Xeon server. Receiving includes collecting the shards, reading every packet and freeing the block. **It hasn't been timed on a phone.**
 
 | Vectors | Encode | Receive |
 |-|-:|-:|

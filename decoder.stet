@@ -1,4 +1,4 @@
-// The receiver's side.
+// Rebuilds a block's lost packets from its other shards, and remembers the schedules for doing so.
 
 import lru { Lru }
 import ./block { Block, Rejected, counts_by_index }

@@ -1,4 +1,4 @@
-// The sender's side.
+// Builds a block's parities from its packets.
 
 part of code
 

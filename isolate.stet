@@ -285,6 +285,7 @@ pub spec fn sizes_fit(block: Block, lanes: [Lane], longest: Int) -> Bool {
     }
 }
 
+// Whether the lane is for one of the block's packets, and the parity that it reads has arrived.
 pub spec fn has_parity(block: Block, lane: Lane) -> Bool {
   lane.source < block.code.sources and block.shard(block.code.sources + lane.parity) is not none
 }

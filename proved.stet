@@ -4,12 +4,12 @@ import ./block { Block, Rejected }
 import ./code { Code, WrongPacketCount }
 import ./datagram { First, Header, is_datagram }
 import ./decoder { Decoder, Shard, Unrecoverable, count_different, has_index, has_just }
-import ./sender { has_packet, has_parity }
+import ./sender { is_packet_datagram, is_parity_datagram }
 import ./sent { Sent }
 import ./settings { Settings }
 
 // Encodes a block, and decodes the shards that have these indexes, with any decoder.
-pub fn send(
+pub fn round_trip(
   edit decoder: Decoder,
   code: Code,
   packets: [List<u8>],
@@ -83,8 +83,9 @@ pub proof fn senders_are_allowed(
   bytes: [u8],
   sent: Sent,
 ) {
-  require (0 <= index < packets.size and has_packet(bytes, settings, first, index, packets[index]))
-    or has_parity(bytes, settings, first, packets, index)
+  require (0 <= index < packets.size
+      and is_packet_datagram(bytes, settings, first, index, packets[index]))
+    or is_parity_datagram(bytes, settings, first, packets, index)
   require (sent.first == first and sent.packets == packets)
     or sent.end() <= first
     or sent.first >= first + packets.size

@@ -114,7 +114,7 @@ pub fn Sender.send(edit self, packet: [u8]) -> List<List<u8>> fails PacketTooLon
   spec block = old @packets + [packet]
   claim if succeeds {
     not result.is_empty()
-      and has_packet(result[0], @settings, old @first, block.size - 1, packet)
+      and is_packet_datagram(result[0], @settings, old @first, block.size - 1, packet)
       and if block.size < @settings.code.sources {
         result.size == 1 and @first == old @first and @packets == block
       } else {
@@ -201,7 +201,7 @@ pub spec fn leave_room(packets: [[u8]], code: Code, limit: Int) -> Bool {
 
 // Whether the bytes are the datagram of the packet at this index in the block that begins at
 // `first`.
-pub spec fn has_packet(
+pub spec fn is_packet_datagram(
   bytes: [u8],
   settings: Settings,
   first: First,
@@ -214,7 +214,7 @@ pub spec fn has_packet(
 }
 
 // Whether the bytes are the datagram of this parity of a block.
-pub spec fn has_parity(
+pub spec fn is_parity_datagram(
   bytes: [u8],
   settings: Settings,
   first: First,
@@ -234,6 +234,7 @@ pub spec fn are_parities(
   first: First,
   packets: [[u8]],
 ) -> Bool {
-  datagrams.size == settings.code.parities
-    and every index, bytes in datagrams { has_parity(bytes, settings, first, packets, index) }
+  datagrams.size == settings.code.parities and every index, bytes in datagrams {
+    is_parity_datagram(bytes, settings, first, packets, index)
+  }
 }

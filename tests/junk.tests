@@ -4,7 +4,7 @@
 import random
 import zigzag { Code, Decoder }
 import ./samples { shuffled }
-import ./stream { expect_plain_repair }
+import ./video_blocks { expect_plain_repair }
 
 // Returns `lost` of the parities and the packets that make up the rest of a block. Their sizes fit
 // together, and their bytes are mostly zeros, so that a rebuilt length is sometimes a possible one.

@@ -1,6 +1,6 @@
-// Streams video across a lossy link to one decoder, and times each side. The one argument is the
-// number of blocks. What was received goes to standard output, so that two builds can be compared,
-// and the times go to standard error.
+// Sends blocks of video across a lossy link to one decoder, with no Sender or Receiver, and times
+// encoding and receiving. The one argument is the number of blocks. What was received goes to
+// standard output, so that two builds can be compared, and the times go to standard error.
 
 import random
 import zigzag { Block, Code, Decoder, Shard, Unrecoverable }
@@ -9,7 +9,7 @@ import zigzag { Block, Code, Decoder, Shard, Unrecoverable }
 const full_size = 1316
 const shortest = 100
 
-// The sender cuts its packets from this much video.
+// The packets are cut from this much video.
 const footage_size = 16 << 10
 
 // Bursts average 2.5 shards, so starting one at every 23.5th chance loses a shard in ten.

@@ -1,4 +1,4 @@
-// Compares the package with the plain version on blocks like those of a real stream.
+// Compares the package with the plain version on single blocks, like those of real video.
 
 import random
 import zigzag { Block, Code, Decoder, Shard }
@@ -75,7 +75,7 @@ test "video blocks match the plain version, intact or damaged" {
   }
 }
 
-test "generated streams match the plain version, intact or damaged" (seed: Int) {
+test "generated blocks match the plain version, intact or damaged" (seed: Int) {
   var rng = random.new(seed), decoder = Decoder.new(max_schedules: 2)
   for (most_sources, most_bytes) in [(4, 5000), (20, 600), (80, 200)] {
     code = Code.new(rng.between(1, most_sources), rng.between(1, 14))
