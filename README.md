@@ -71,7 +71,7 @@ With the 1,472 bytes that UDP usually has room for:
 | 20 + 5 | 1,140 bytes | 170 ns | 250 ns |
 | 32 + 8 | 452 bytes | 120 ns | 210 ns |
 
-The times are from bench/carry.stet, which sends ten million of the longest packets across a link that loses one datagram in ten, in bursts. They include parities and repairs, on one core of an Intel Xeon server with AVX-512. With AVX2, sending took up to 30% longer, and receiving up to 10%. **It hasn't been timed on a phone.**
+The times are from bench/stream.stet, which sends ten million of the longest packets across a link that loses one datagram in ten, in bursts. They include parities and repairs, on one core of an Intel Xeon server with AVX-512. With AVX2, sending took up to 30% longer, and receiving up to 10%. **It hasn't been timed on a phone.**
 
 ### Changing the limit
 When the path changes, call `sender.set_limit`. The limit can go down, and up again as far as the starting one, so start with the largest that you may want. The receiver isn't told, and keeps the starting limit.
