@@ -7,7 +7,7 @@
 
 part proofs/quad
 
-import ./code { Count, word_size }
+import ./code { Count, slope_of, word_size }
 import ./format { frame_word, has_mix, mixed, slide }
 import ./words { byte_at, store_word, word_has_bytes, word_of }
 
@@ -43,7 +43,7 @@ pub inline fn Quad.new(sources: Count, next: Count, packet_at: fn(Count) -> [u8]
 pub inline fn Quad.offset(self, parity: Int) -> Size {
   require 0 <= parity < max_gentle
 
-  word_size * steepness(parity) * if rises(parity) { @before } else { @after }
+  word_size * words_slid(parity, @before, @after)
 }
 
 // How many chunks the quad covers in each of the first n parities. It goes by its own packets, so
@@ -95,7 +95,7 @@ pub inline fn Quad.mix<n>(self, chunks: Chunks, emit: fn(Int, Int, Chunk)) {
       for i in 0..quad_size {
         invariant every j in 0..chunk_words { sum[j] == @word(parity, i, at / 8 + j) }
 
-        words = steepness(parity) * if rises(parity) { i } else { quad_size - 1 - i }
+        words = words_slid(parity, i, quad_size - 1 - i)
         xor_slid(edit sum, older[i], previous[i], current[i], words)
       }
 
@@ -114,8 +114,12 @@ pub inline fn Quad.mix<n>(self, chunks: Chunks, emit: fn(Int, Int, Chunk)) {
   }
 }
 
-inline fn steepness(parity: Int) -> Int { (parity + 1) / 2 }
-inline fn rises(parity: Int) -> Bool { parity % 2 == 1 }
+// How far a parity slides what has this many packets before it and after it. A parity whose slope
+// is negative starts with the last packet.
+inline fn words_slid(parity: Int, before: Int, after: Int) -> Int {
+  step = slope_of(parity)
+  step.abs() * if step > 0 { before } else { after }
+}
 
 // Puts the packet's last bytes just before a chunk of zeros. This is done long before they're
 // loaded again, since a load that straddles a recent store has to wait for it.
