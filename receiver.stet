@@ -155,19 +155,21 @@ pub fn Receiver.receive(edit self, datagram: [u8]) -> List<Event> fails Refused 
 
   if @backlog.contradicts(header, shard) { fail :conflicting }
 
+  is_before_window = header.end() <= window_start(@shown, @window)
+
   // No datagram may cause a panic, even after the centuries that it would take to fill the count.
-  @far_behind = if header.end() <= @window_start() { @far_behind.saturating_add(1) } else { 0 }
+  @far_behind = if is_before_window { @far_behind.saturating_add(1) } else { 0 }
   if @backlog.is_too_late(header) { return [] }
 
   @backlog.add(edit @decoder, header, shard)
   @shown = max(@shown, header.end())
-  hand_over(edit @backlog, edit @next, @window_start())
+  hand_over(edit @backlog, edit @next, window_start(@shown, @window))
 }
 
 // The lowest packet that's less than a window below the highest that's known to have been sent. The
 // receiver gives up on a missing packet before this one, and a datagram that shows one is far
 // behind.
-fn Receiver.window_start(self) -> Int { @shown - @window }
+inline fn window_start(shown: Int, window: Size) -> Int { shown - window }
 
 // Gives up on every missing packet up to the highest that's known to have been sent. Call it at a
 // deadline, or when the stream ends. The stream can go on afterwards.
