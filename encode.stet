@@ -36,7 +36,7 @@ pub fn Code.encode(self, packets: [List<u8>]) -> List<List<u8>> fails WrongPacke
   }
 
   longest = packets.max_by(packet => packet.size) else panic("a code has at least one source")
-  gentle = @count_gentle(longest.size)
+  gentle = @count_gentle_parities(longest.size)
   var parities = @build_gentle(packets, gentle, longest.size)
   for parity in gentle..@parities {
     invariant every built, bytes in parities { is_parity(packets, built, bytes) }
@@ -47,9 +47,10 @@ pub fn Code.encode(self, packets: [List<u8>]) -> List<List<u8>> fails WrongPacke
   parities
 }
 
-// How many of the first parities to build from quads. Packets that are shorter than a chunk have to
-// be padded first, which only pays if they go into several parities.
-fn Code.count_gentle(self, longest: Size) -> Count {
+// How many of the first parities to build from quads. The encoder needs the whole of each, so it's
+// all the gentle ones or none. Packets that are shorter than a chunk have to be padded first, which
+// only pays if they go into several parities.
+fn Code.count_gentle_parities(self, longest: Size) -> Count {
   pays = @sources >= quad_size and (longest >= chunk_size or @parities > 2)
   if pays { min(@parities, max_gentle) } else { 0 }
 }
@@ -81,14 +82,14 @@ fn Code.build_gentle(self, packets: [List<u8>], count: Count, longest: Size) -> 
   }
 
   match count {
-    1 => @mix_quads<1>(edit parities, packets)
-    2 => @mix_quads<2>(edit parities, packets)
-    3 => @mix_quads<3>(edit parities, packets)
-    4 => @mix_quads<4>(edit parities, packets)
-    5 => @mix_quads<5>(edit parities, packets)
-    6 => @mix_quads<6>(edit parities, packets)
-    7 => @mix_quads<7>(edit parities, packets)
-    else => @mix_quads<max_gentle>(edit parities, packets)
+    1 => @mix_into_parities<1>(edit parities, packets)
+    2 => @mix_into_parities<2>(edit parities, packets)
+    3 => @mix_into_parities<3>(edit parities, packets)
+    4 => @mix_into_parities<4>(edit parities, packets)
+    5 => @mix_into_parities<5>(edit parities, packets)
+    6 => @mix_into_parities<6>(edit parities, packets)
+    7 => @mix_into_parities<7>(edit parities, packets)
+    else => @mix_into_parities<max_gentle>(edit parities, packets)
   }
 
   for parity, edit bytes in parities {
@@ -100,7 +101,8 @@ fn Code.build_gentle(self, packets: [List<u8>], count: Count, longest: Size) -> 
   parities
 }
 
-simd fn Code.mix_quads<n>(self, edit parities: [List<u8>], packets: [List<u8>]) {
+// Mixes every packet into each of the first n parities. The decoder's twin is `mix_into_rows`.
+simd fn Code.mix_into_parities<n>(self, edit parities: [List<u8>], packets: [List<u8>]) {
   require n <= parities.size and quad_size <= @sources == packets.size
   proved require n <= max_gentle
   spec most = (8 + longest_of(packets) + 8 * (n / 2) * (quad_size - 1) + 63) / chunk_size
@@ -126,7 +128,7 @@ simd fn Code.mix_quads<n>(self, edit parities: [List<u8>], packets: [List<u8>]) 
     prove chunks <= most
 
     // allow(slow-guard): Checking each parity once saves checking it for every chunk.
-    xor_quad<n>(edit parities, quad, chunks)
+    xor_into_parities<n>(edit parities, quad, chunks)
 
     prove every parity in 0..n {
       parities[parity].size == before[parity].size
@@ -139,7 +141,8 @@ simd fn Code.mix_quads<n>(self, edit parities: [List<u8>], packets: [List<u8>]) 
   }
 }
 
-inline fn xor_quad<n>(edit parities: [List<u8>], quad: Quad, chunks: Chunks) {
+// XORs one quad into each of the first n parities.
+inline fn xor_into_parities<n>(edit parities: [List<u8>], quad: Quad, chunks: Chunks) {
   require n <= parities.size and every parity in 0..n {
     quad.offset(parity) + chunks * chunk_size <= parities[parity].size
   }

@@ -14,6 +14,12 @@ import ./rows { Rows, is_vast, out_of_memory }
 import ./schedule { Lane, Schedule, parities_differ, starts_within_spread }
 import ./words { keeps_other_words, word_of, words_of_slice, xor_regroups }
 
+// Quads cover a whole parity, where `mix_one_by_one` only covers a row. They're faster for each
+// byte, so they pay until the overhang is about this many frames long. It's a rule of thumb, and
+// isn't `quad_size`: with two to seven lanes, the two ways have been timed to break even from 2
+// to 8.
+const max_overhang_frames = 4
+
 // Where quads are mixed into the workspace. An origin is where a gentle parity would start, if a
 // lane uses it, and quads change at most `span` bytes from there on.
 type Targets { origins: [Size; max_gentle], in_use: [Bool; max_gentle], span: ProofOnly<Int> }
@@ -35,7 +41,7 @@ pub fn isolate_lost(block: Block, schedule: Schedule, frame_size: Size, edit row
   }
 
   code = block.code
-  gentle = count_gentle(code, schedule.lanes, frame_size)
+  gentle = count_gentle_targets(code, schedule.lanes, frame_size)
 
   // Quads cover a whole parity, so they write past both ends of its row.
   spill = if gentle > 0 { code.overhang(gentle - 1) + chunk_size } else { 0 }
@@ -63,14 +69,14 @@ pub fn isolate_lost(block: Block, schedule: Schedule, frame_size: Size, edit row
   spec filled = rows
   match gentle {
     0 => {}
-    1 => mix_quads<1>(block, edit rows.bytes, targets)
-    2 => mix_quads<2>(block, edit rows.bytes, targets)
-    3 => mix_quads<3>(block, edit rows.bytes, targets)
-    4 => mix_quads<4>(block, edit rows.bytes, targets)
-    5 => mix_quads<5>(block, edit rows.bytes, targets)
-    6 => mix_quads<6>(block, edit rows.bytes, targets)
-    7 => mix_quads<7>(block, edit rows.bytes, targets)
-    else => mix_quads<max_gentle>(block, edit rows.bytes, targets)
+    1 => mix_into_rows<1>(block, edit rows.bytes, targets)
+    2 => mix_into_rows<2>(block, edit rows.bytes, targets)
+    3 => mix_into_rows<3>(block, edit rows.bytes, targets)
+    4 => mix_into_rows<4>(block, edit rows.bytes, targets)
+    5 => mix_into_rows<5>(block, edit rows.bytes, targets)
+    6 => mix_into_rows<6>(block, edit rows.bytes, targets)
+    7 => mix_into_rows<7>(block, edit rows.bytes, targets)
+    else => mix_into_rows<max_gentle>(block, edit rows.bytes, targets)
   }
 
   prove rows.bytes.size == filled.bytes.size
@@ -138,9 +144,9 @@ inline fn fill_rows(
   }
 }
 
-// How many of the first parities to mix a quad at a time. That covers a whole parity, so it doesn't
-// pay where a row is only a small part of one. Nor does it for packets shorter than a chunk.
-fn count_gentle(code: Code, lanes: [Lane], frame_size: Size) -> Count {
+// How many of the first parities to mix a quad at a time. Unlike the encoder, it stops at the last
+// one that a lane uses and that pays. None pays for packets that are shorter than a chunk.
+fn count_gentle_targets(code: Code, lanes: [Lane], frame_size: Size) -> Count {
   claim result <= max_gentle
   claim result == 0
     or (code.sources >= quad_size and any lane in lanes { lane.parity == result - 1 })
@@ -149,7 +155,7 @@ fn count_gentle(code: Code, lanes: [Lane], frame_size: Size) -> Count {
 
   var count: Count = 0
   for lane in lanes {
-    if lane.parity < max_gentle and code.overhang(lane.parity) / 4 <= frame_size {
+    if lane.parity < max_gentle and code.overhang(lane.parity) / max_overhang_frames <= frame_size {
       count = max(count, lane.parity + 1)
     }
   }
@@ -208,7 +214,9 @@ simd fn mix_one_by_one(block: Block, lane: Lane, offset: Size, edit row: [u8]) {
   }
 }
 
-simd fn mix_quads<n>(block: Block, edit bytes: [u8], targets: Targets) {
+// Mixes the packets that arrived into the targets' rows, which takes them out of those parities.
+// The encoder's twin is `mix_into_parities`.
+simd fn mix_into_rows<n>(block: Block, edit bytes: [u8], targets: Targets) {
   require quad_size <= block.code.sources
   spec packets = block.packets_here()
   proved require targets.end_at(n)
@@ -230,7 +238,7 @@ simd fn mix_quads<n>(block: Block, edit bytes: [u8], targets: Targets) {
     proof stays_in_span(quad, packets, next, n, chunks, targets.span)
 
     // allow(slow-guard): Checking each row once saves checking it for every chunk.
-    xor_quad<n>(edit bytes, targets, quad, chunks)
+    xor_into_rows<n>(edit bytes, targets, quad, chunks)
 
     proof quad_joins_mix(targets, quad, packets, next, n, chunks, bytes, before, old bytes)
 
@@ -238,7 +246,8 @@ simd fn mix_quads<n>(block: Block, edit bytes: [u8], targets: Targets) {
   }
 }
 
-inline fn xor_quad<n>(edit bytes: [u8], targets: Targets, quad: Quad, chunks: Chunks) {
+// XORs one quad into the workspace, and skips each of the first n parities that no lane uses.
+inline fn xor_into_rows<n>(edit bytes: [u8], targets: Targets, quad: Quad, chunks: Chunks) {
   require every parity in 0..n {
     targets.origins[parity] + quad.offset(parity) + chunks * chunk_size <= bytes.size
   }

@@ -4,6 +4,11 @@
 // again for each packet. Here a chunk of each packet is loaded once, and slid in registers. That
 // takes slopes that are known as the code is compiled, so it's only for the first few parities,
 // which are called gentle, and there's a loop for each number of them.
+//
+// encode.stet and isolate.stet each have their own loop over a block's quads, since they put the
+// chunks in different places. The encoder writes every gentle parity, each to a list of its own.
+// The decoder writes only those that a repair uses, all to one workspace, where it keeps just a row
+// of each. So they also have different rules for when quads pay, and different claims.
 
 part proofs/quad
 
