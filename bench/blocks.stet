@@ -4,6 +4,7 @@
 
 import random
 import zigzag { Block, Code, Decoder, Shard, Unrecoverable }
+import ./link { Link }
 
 // The usual payload of a video packet: seven MPEG-TS cells.
 const full_size = 1316
@@ -12,23 +13,11 @@ const shortest = 100
 // The packets are cut from this much video.
 const footage_size = 16 << 10
 
-// Bursts average 2.5 shards, so starting one at every 23.5th chance loses a shard in ten.
-const burst_chance = 1.0 / 23.5
-
-type Link { rng: random.Rng, burst_left: Size = 0 }
-
-fn Link.delivers(edit self) -> Bool {
-  if @burst_left == 0 and @rng.chance(burst_chance) { @burst_left = @rng.between(1, 4) }
-  if @burst_left == 0 { return true }
-  @burst_left -= 1
-  false
-}
-
-fn Link.carry(edit self, take shards: List<List<u8>>) -> List<Shard> {
+fn carry(edit link: Link, take shards: List<List<u8>>) -> List<Shard> {
   var arrived = List<Shard>()
   arrived.reserve(shards.size)
   for index, bytes in take shards {
-    if @delivers() { arrived.push(Shard { index, bytes }) }
+    if link.delivers() { arrived.push(Shard { index, bytes }) }
   }
 
   arrived
@@ -66,7 +55,7 @@ fn next_packet(edit rng: random.Rng, footage: [u8]) -> List<u8> {
 fn main() {
   blocks = Env.args().first()?.to_int() else 1_000_000
   codes = [Code.new(10, 4), Code.new(10, 4), Code.new(20, 5), Code.new(32, 8)]
-  var rng = random.new(1), link = Link { rng: random.new(2) }
+  var rng = random.new(1), link = Link.new()
   var player = Player { decoder: Decoder.new() }
   footage = rng.bytes(footage_size)
 
@@ -79,7 +68,7 @@ fn main() {
     encoding += Clock.monotonic() - encode_start
 
     shards.append(parities)
-    arrived = link.carry(shards)
+    arrived = carry(edit link, shards)
     sent += code.shards()
     delivered += arrived.size
 

@@ -3,30 +3,19 @@
 
 import random
 import zigzag { Code, Receiver, Sender }
+import ./link { Link }
 
 const limit = 1472
 const window = 256
 
-// Bursts average 2.5 datagrams, so starting one at every 23.5th chance loses one in ten.
-const burst_chance = 1.0 / 23.5
-
 // Reading the clock for each packet would cost too much of what's being timed.
 const batch_size = 100
-
-type Link { rng: random.Rng, burst_left: Size = 0 }
-
-fn Link.delivers(edit self) -> Bool {
-  if @burst_left == 0 and @rng.chance(burst_chance) { @burst_left = @rng.between(1, 4) }
-  if @burst_left == 0 { return true }
-  @burst_left -= 1
-  false
-}
 
 fn time_code(code: Code, packets: Int) {
   stream = u32(Random.below(1 << 32))
   var sender = Sender.new(code, stream, limit)
   var receiver = Receiver.new(code, stream, limit, window)
-  var rng = random.new(1), link = Link { rng: random.new(2) }
+  var rng = random.new(1), link = Link.new()
   batch = List.filled_by(batch_size, _ => rng.bytes(sender.max_packet_size()))
 
   var sending = 0s, receiving = 0s, played = 0
