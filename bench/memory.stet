@@ -10,11 +10,18 @@ import zigzag { Code, Receiver, Sender }
 // The allocator cuts small lists of one size from pages of this many bytes.
 const page_size = 4096
 
-// `header` is a real datagram's, and forgeries start from it.
-type Link { code: Code, window: Int, sender: Sender, receiver: Receiver, header: List<u8> }
+// The offsets of the fields that a forgery sets, from README.md's table of the header.
+const first_at = 8
+const count_at = 16
+const index_at = 17
+const length_at = 18
+
+// The receiver that's being filled, and a real sender for it. `header` is a real datagram's, and
+// forgeries start from it.
+type Rig { code: Code, window: Int, sender: Sender, receiver: Receiver, header: List<u8> }
 
 // The first block and every parity are lost, so a window of the longest packets has to wait.
-fn Link.stall(edit self) {
+fn Rig.stall(edit self) {
   packet = List.filled(@sender.max_packet_size(), u8(1))
   for number in 0..@window {
     datagrams = @sender.send(packet)
@@ -24,7 +31,7 @@ fn Link.stall(edit self) {
 
 // Sends `count` packets of each of `steps` sizes, which go evenly from `first` to `last` bytes.
 // Every sixteenth block is lost, so the window stays full.
-fn Link.ramp(edit self, count: Int, steps: Int, first: Int, last: Int) {
+fn Rig.ramp(edit self, count: Int, steps: Int, first: Int, last: Int) {
   for step in 0..steps {
     packet = List.filled(first + (last - first) * step / (steps - 1), u8(1))
     for number in step * count..(step + 1) * count {
@@ -37,25 +44,30 @@ fn Link.ramp(edit self, count: Int, steps: Int, first: Int, last: Int) {
 
 // Gives the receiver a shard of zeros, for a block whose longest packet has `size` bytes. A count
 // of 0 makes it a packet, as in a header.
-fn Link.forge(edit self, first: Int, count: Int, index: Int, size: Int) {
-  overhang = if count == 0 { 0 } else { 8 * (1 + (index + 1) / 2 * (count - 1)) }
+fn Rig.forge(edit self, first: Int, count: Int, index: Int, size: Int) {
+  overhang = if count == 0 { 0 } else { overhang_of(count, index) }
   var datagram = copy @header
-  datagram.store_be64(8, u64(first))
-  datagram[16] = u8(count)
-  datagram[17] = u8(index)
-  datagram.store_be16(18, u16(size + overhang))
+  datagram.store_be64(first_at, u64(first))
+  datagram[count_at] = u8(count)
+  datagram[index_at] = u8(index)
+  datagram.store_be16(length_at, u16(size + overhang))
   datagram.grow_by(size + overhang, 0)
   _ = @receiver.receive(datagram) catch :conflicting { return }
 }
 
-fn Link.forge_packet(edit self, number: Int, size: Int) {
+// No earlier parity overhangs by more, so it's the bound of a code that ends with this one.
+fn overhang_of(packets: Int, parity: Int) -> Int {
+  Code.new(packets, parities: parity + 1).max_overhang()
+}
+
+fn Rig.forge_packet(edit self, number: Int, size: Int) {
   index = number % @code.sources
   @forge(number - index, 0, index, size)
 }
 
 // Leaves gaps that longer packets can't use. The last fifth of a window arrives spread thinly among
 // the rest, and stays when they have gone. Then the window fills with the longest packets.
-fn Link.scatter(edit self) {
+fn Rig.scatter(edit self) {
   k = @code.sources
   longest = @sender.max_packet_size()
   blocks = @window / k
@@ -78,14 +90,14 @@ fn Link.scatter(edit self) {
 }
 
 // Each block has two packets and one parity, which takes the most bookkeeping for each packet.
-fn Link.collect(edit self) {
+fn Rig.collect(edit self) {
   for first in 2..@window - 1 by 2 {
     @forge(first, 2, @code.parities - 1, @sender.max_packet_size())
   }
 }
 
 // Each round gives about a window of blocks in random order, with sizes and losses of its own.
-fn Link.draw(edit self, seed: Int, rounds: Int) {
+fn Rig.draw(edit self, seed: Int, rounds: Int) {
   var rng = random.new(seed), start = 0
   (k, m) = (@code.sources, @code.parities)
   longest = @sender.max_packet_size()
@@ -115,7 +127,7 @@ fn main() {
   code = Code.new(k, m)
   stream = u32(Random.below(1 << 32))
   var spare = Sender.new(code, stream, limit)
-  var link = Link {
+  var rig = Rig {
     code,
     window,
     sender: Sender.new(code, stream, limit),
@@ -124,17 +136,17 @@ fn main() {
   }
 
   match words[4..] {
-    ["stall"] => link.stall()
+    ["stall"] => rig.stall()
     ["ramp", count, steps, first, last] =>
-      link.ramp(number(count), number(steps), number(first), number(last))
-    ["scatter"] => link.scatter()
-    ["collect"] => link.collect()
-    ["draw", seed, rounds] => link.draw(number(seed), number(rounds))
+      rig.ramp(number(count), number(steps), number(first), number(last))
+    ["scatter"] => rig.scatter()
+    ["collect"] => rig.collect()
+    ["draw", seed, rounds] => rig.draw(number(seed), number(rounds))
     else => panic("there's no such way to fill a receiver")
   }
 
   // Everything that's waiting is now returned by one call.
-  _ = link.receiver.stop_waiting()
+  _ = rig.receiver.stop_waiting()
 
   :ok(_, _, peak) = Process.resource_usage() else panic("the peak memory can't be read")
   Console.print("{peak}")
