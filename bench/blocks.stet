@@ -1,6 +1,14 @@
 // Sends blocks of video across a lossy link to one decoder, with no Sender or Receiver, and times
 // encoding and receiving. The one argument is the number of blocks. What was received goes to
 // standard output, so that two builds can be compared, and the times go to standard error.
+//
+// These were its times for an average block, on one core of an Intel Xeon server. Receiving
+// includes collecting the shards, reading every packet and freeing the block. The whole benchmark
+// ran in under 600 KB.
+//
+// | Vectors | Encode | Receive |
+// | AVX-512 | 1.5 µs | 1.8 µs  |
+// | AVX2    | 2.2 µs | 2.0 µs  |
 
 import random
 import zigzag { Block, Code, Decoder, Shard, Unrecoverable }

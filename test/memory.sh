@@ -1,6 +1,14 @@
 #!/bin/sh
 # Checks a receiver's peak memory against the figure that README.md says to allow. Each run is a
 # process of its own.
+#
+# The figure rests on the proved count of shards, and on measuring what each one costs:
+# - The allocator rounds a shard up, by as much as half. One of 1,361 bytes takes 2,048.
+# - When sizes change, shards that are freed leave gaps that longer ones can't use.
+# - The packets that a call returns are copies, and one call can return a whole window.
+# - A repair needs room for about three more blocks, and `12 * m + 250` is bookkeeping.
+# Together those came to about three limits for each packet, in the worst runs that a search could
+# find. The fourth is a margin.
 set -e
 work=$(mktemp -d)
 trap 'rm -rf "$work"' EXIT
