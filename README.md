@@ -9,7 +9,7 @@ Add it to a project with `stet add PATH/TO/THIS/FOLDER fec/zigzag`.
 ## Carrying a stream
 A `Sender` turns packets into datagrams, and a `Receiver` turns those that arrive back into packets, in order. Neither uses the network or a clock, so moving the datagrams is up to you.
 
-Both ends need the same code, the same stream number, and the same *limit*, which is the most bytes in a datagram. The receiver also has a *window*, which is how many packets further the stream may get before a missing one is reported lost.
+Both ends need the same *code*, which is the choice of k and m. They also need the same stream number and the same *limit*, which is the most bytes in a datagram. The receiver has a *window* too, which is how many packets further the stream may get before a missing one is reported lost.
 
 ```stet
 import fec/zigzag { Code, Event, Receiver, Sender }
@@ -57,7 +57,7 @@ lost 3 to 3
 4: Out!
 ```
 
-Before you copy it, know these four things.
+There are four things to know before you copy it.
 - **Never start a sender with a fixed stream number.** A new sender counts its packets from 0 again, so only that number tells its datagrams from the last run's. If it's the same, a receiver can mix the two runs in a repair, and hand over a packet that neither sent. Tell the player the number along with the code and the limit, and have it make a new receiver whenever the number changes.
 - **Flush when the stream pauses or ends,** or its last packets have no protection.
 - **A viewer who joins in mid-stream hears no packet for a whole window,** because a new receiver waits for the packets that were sent before it joined. To start sooner, call `stop_waiting` once the first datagram has been received.
@@ -71,7 +71,9 @@ Suppose that a receiver gets only the intact datagrams of one sender, and has th
 - **A packet is only reported lost if neither it nor enough of its block has arrived by then.** Otherwise it's handed over as soon as the earlier ones have been heard of.
 - None of the datagrams is refused.
 
-If the receiver also accepts a datagram that's forged, damaged or from a restarted sender, those three only hold for the blocks that don't overlap the one in its header. These hold whatever bytes arrive:
+If the receiver also accepts a datagram that's forged, damaged or from a restarted sender, those three only hold for the blocks that don't overlap the one in its header.
+
+These hold for a receiver, whatever bytes arrive:
 - **The player hears of each packet at most once, in order and with none skipped.** A refused datagram changes nothing.
 - **No datagram can make the receiver panic or run forever.** Between calls it holds at most `window + k - 1` shards, in at most as many blocks, and none is longer than `limit - 20` bytes.
 - `receive` and `stop_waiting` give up on exactly the missing packets that their descriptions say, and `far_behind` is the exact count.
@@ -92,7 +94,7 @@ These hold for a single block:
 - `repair` rebuilds the missing packets and nothing else, from the lowest parities that arrived. Each of those parities' sizes says how long the block's longest packet is. The repair fails with `:damaged` exactly when they disagree with each other, or with the packets once they're rebuilt.
 - **What a decoder did before never affects a repair.** Any two decoders repair a block to the same bytes or fail in the same way, even if its shards are damaged, and `decode` agrees with `repair`.
 - A decoder only works out a *schedule*, which is the order to unzip a loss in, if it doesn't remember one for that loss. It then remembers it, and counts it in `schedules_built`. Between blocks it holds at most `max_schedules` of them, and a workspace of at most 64 KiB, even after a failed repair.
-- **No shard, whatever its index or bytes, can make a call panic or run forever,** and nor can any packets that are given to `encode`.
+- **No shard, whatever its index or bytes, can make a call panic or run forever,** unless it's as vast as the next list says. Nor can any packets that are given to `encode`.
 
 The proofs have these limits:
 - **Three panics remain,** and each is proved to need a vast number. `repair` and `decode` can panic if k times a shard's size is over 2^46 bytes, which is 70 terabytes. They and `receive` can once a decoder has worked out 2^56 schedules. `send` and `flush` can after nearly 2^62 packets.
